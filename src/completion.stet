@@ -1,0 +1,23 @@
+// What the device tells the program through the ring.
+
+// The `number`th receive request that was posted on a connection, counting from 1.
+pub data RequestId { connection: Int, number: Int }
+
+// One use of a buffer. `round` is how many times the buffer had been returned when this use began,
+// which tells it apart from every other use of the same id.
+pub data Loan { group: Int, id: Int, round: Int }
+
+// Why a request ended.
+pub type Ending = closed | out_of_buffers | canceled
+
+pub type Outcome =
+  | data(loan: Loan, offset: Int, length: Int)  // `offset` is its place in the connection's stream.
+  | final(Ending)
+
+pub data Completion { request: RequestId, outcome: Outcome }
+
+pub fn Completion.is_final(self) -> Bool { @outcome is :final(_) }
+
+pub fn Completion.loan(self) -> Loan? {
+  if @outcome is :data(loan, _, _) { loan } else { none }
+}
