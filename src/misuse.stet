@@ -1,0 +1,6 @@
+// The mistakes that a program can make with the interface.
+pub table Misuse | description: Str {
+  leak           | "lost a buffer"
+  double_return  | "returned a buffer that it no longer held"
+  late_read      | "read a buffer that it no longer held"
+}
