@@ -1,0 +1,167 @@
+// The receive interface: one ring, its buffer groups, and the request on each connection. Nothing
+// here waits or knows the time.
+import ./buffers { BufferCount, Group }
+import ./completion { Completion, Ending, Loan, RequestId }
+import ./misuse { Misuse }
+import ./ring { Capacity, Ring }
+
+pub type Positive = Int where it >= 1, "has to be at least 1"
+
+pub data Layout {
+  connections: Positive,
+  groups: Positive,
+  buffers_per_group: BufferCount,
+  buffer_size: Positive,
+  ring_capacity: Capacity,
+  ring_start: u16 = 0,
+}
+
+data Connection {
+  request_count: Int = 0,
+  group: Int? = none,  // The group that the latest request named, for as long as it's open.
+  bytes_received: Int = 0,
+}
+
+// The result of an operation that posts a completion. If it doesn't, it changes nothing.
+pub type Attempt = posted(Completion) | no_request | ring_full
+
+pub type Device {
+  buffer_size: Positive,
+  ring: Ring,
+  groups: List<Group>,
+  connections: List<Connection>,
+}
+  // After a completion marked final, its request produces nothing more.
+  claim every later in 0..@ring.posted.size {
+    every earlier in 0..later { may_follow(@ring.posted[earlier], @ring.posted[later]) }
+  }
+
+  // A buffer is only in a second completion if it has been returned since the first.
+  claim every later in 0..@ring.posted.size {
+    every earlier in 0..later { has_no_clash(@ring.posted[earlier], @ring.posted[later]) }
+  }
+
+  // These are why.
+  claim every completion in @ring.posted {
+    if completion.outcome is :final(_) { has_ended(@connections, completion.request) }
+  }
+  claim every completion in @ring.posted {
+    if completion.outcome is :data(loan, _, _) { has_begun(@groups, loan) }
+  }
+  claim every number, group in @groups { group.number == number }
+
+spec fn may_follow(earlier: Completion, later: Completion) -> Bool {
+  earlier.outcome is not :final(_) or earlier.request != later.request
+}
+
+spec fn has_no_clash(earlier: Completion, later: Completion) -> Bool {
+  :data(a, _, _) = earlier.outcome else return true
+  :data(b, _, _) = later.outcome else return true
+  a.group != b.group or a.id != b.id or a.round < b.round
+}
+
+spec fn has_ended(connections: [Connection], request: RequestId) -> Bool {
+  state = connections.get(request.connection) else return false
+  request.number < state.request_count
+    or (request.number == state.request_count and state.group is none)
+}
+
+spec fn has_begun(groups: [Group], loan: Loan) -> Bool {
+  group = groups.get(loan.group) else return false
+  buffer = group.buffers.get(loan.id) else return false
+  loan.round < buffer.round or (loan.round == buffer.round and buffer.state is not :free)
+}
+
+pub fn Device.new(layout: Layout) -> Device {
+  Device {
+    buffer_size: layout.buffer_size,
+    ring: Ring(layout.ring_capacity, layout.ring_start),
+    groups: List.filled_by(layout.groups, number => Group(number, layout.buffers_per_group)),
+    connections: List.filled(layout.connections, Connection {}),
+  }
+}
+
+pub fn Device.free_slots(self) -> Int { @ring.free_slots() }
+
+pub fn Device.is_dry(self, group: Int) -> Bool { @groups[group].is_dry() }
+
+// The connection's request, unless that has posted its final completion.
+pub fn Device.open_request(self, connection: Int) -> RequestId? {
+  state = @connections[connection]
+  if state.group is none { none } else { RequestId { connection, number: state.request_count } }
+}
+
+pub fn Device.post_receive(edit self, connection: Int, group: Int) -> RequestId {
+  claim if succeeds { @open_request(connection) == result }
+  claim if fails { identical(self, old self) }
+
+  if not (0 <= group < @groups.size) { fail Misuse.unknown_group }
+  edit state = @connections[connection]
+  if state.group is not none { fail Misuse.double_post }
+  state.request_count += 1
+  state.group = group
+  RequestId { connection, number: state.request_count }
+}
+
+// Puts as many of the bytes as fit in one buffer. If the group is dry it takes none of them, and
+// ends the request.
+pub fn Device.deliver(edit self, connection: Int, bytes: [u8]) -> Attempt {
+  claim is_reported(old self, self, result)
+
+  request = @open_request(connection) else return :no_request
+  if @ring.free_slots() == 0 { return :ring_full }
+
+  group = @connections[connection].group else panic("an open request has a group")
+  piece = bytes.first_items(@buffer_size)
+  loan = @groups[group].fill(piece) else return @end(request, :out_of_buffers)
+  offset = @connections[connection].bytes_received
+  @connections[connection].bytes_received += piece.size
+
+  completion = Completion { request, outcome: :data(loan, offset, piece.size) }
+  @ring.post(completion)
+  :posted(completion)
+}
+
+pub fn Device.close(edit self, connection: Int) -> Attempt {
+  claim is_reported(old self, self, result)
+
+  request = @open_request(connection) else return :no_request
+  @end(request, :closed)
+}
+
+// It's no mistake to cancel a request that has ended, since its final completion may not have been
+// reaped yet.
+pub fn Device.cancel(edit self, request: RequestId) -> Attempt {
+  claim is_reported(old self, self, result)
+
+  if @open_request(request.connection) != request { return :no_request }
+  @end(request, :canceled)
+}
+
+fn Device.end(edit self, request: RequestId, ending: Ending) -> Attempt {
+  require @open_request(request.connection) == request
+
+  if @ring.free_slots() == 0 { return :ring_full }
+  @connections[request.connection].group = none
+  completion = Completion { request, outcome: :final(ending) }
+  @ring.post(completion)
+  :posted(completion)
+}
+
+spec fn is_reported(before: Device, after: Device, attempt: Attempt) -> Bool {
+  match attempt {
+    :posted(completion) => after.ring.posted == before.ring.posted + [completion]
+    :no_request | :ring_full => identical(after, before)
+  }
+}
+
+// The caller has to pass each of the batch's loans to `mark_taken`.
+pub fn Device.advance_head(edit self, limit: Size) -> List<Completion> { @ring.reap(limit) }
+
+pub fn Device.mark_taken(edit self, loan: Loan) { @groups[loan.group].mark_taken(loan) }
+
+pub fn Device.read(self, loan: Loan) -> List<u8> { @groups[loan.group].read(loan) }
+
+pub fn Device.give_back(edit self, loan: Loan) { @groups[loan.group].give_back(loan) }
+
+pub fn Device.mark_lost(edit self, loan: Loan) { @groups[loan.group].mark_lost(loan) }
