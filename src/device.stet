@@ -91,7 +91,7 @@ pub fn Device.open_request(self, connection: Int) -> RequestId? {
   if state.group is none { none } else { RequestId { connection, number: state.request_count } }
 }
 
-pub fn Device.post_receive(edit self, connection: Int, group: Int) -> RequestId {
+pub fn Device.post_receive(edit self, connection: Int, group: Int) -> RequestId fails Misuse {
   claim if succeeds { @open_request(connection) == result }
   claim if fails { identical(self, old self) }
 
@@ -160,8 +160,8 @@ pub fn Device.advance_head(edit self, limit: Size) -> List<Completion> { @ring.r
 
 pub fn Device.mark_taken(edit self, loan: Loan) { @groups[loan.group].mark_taken(loan) }
 
-pub fn Device.read(self, loan: Loan) -> List<u8> { @groups[loan.group].read(loan) }
+pub fn Device.read(self, loan: Loan) -> List<u8> fails Misuse { @groups[loan.group].read(loan) }
 
-pub fn Device.give_back(edit self, loan: Loan) { @groups[loan.group].give_back(loan) }
+pub fn Device.give_back(edit self, loan: Loan) fails Misuse { @groups[loan.group].give_back(loan) }
 
 pub fn Device.mark_lost(edit self, loan: Loan) { @groups[loan.group].mark_lost(loan) }

@@ -1,0 +1,58 @@
+// How tasks share the device, and how a consumer takes buffers from it and settles them.
+import ./completion { Completion, Loan }
+import ./device { Device }
+
+pub shared port Nic = Device {
+  post_receive,
+  cancel,
+  open_request,
+  deliver,
+  close,
+  free_slots,
+  is_dry,
+  advance_head,
+  mark_taken,
+  read,
+  give_back,
+  mark_lost,
+}
+
+// A consumer's hold on a buffer. It can't be dropped, so every path has to end in `give_back` or
+// `report_lost`.
+pub unique type Lease { pub readonly loan: Loan } must finish
+
+pub fn Lease.read(self) -> List<u8> {
+  Nic.read(@loan) catch _ { panic("a leased buffer is taken") }
+}
+
+pub fn Lease.give_back(take self) {
+  Lease { loan } = take self
+  Nic.give_back(loan) catch _ { panic("a leased buffer is taken") }
+}
+
+pub fn Lease.report_lost(take self) {
+  Lease { loan } = take self
+  Nic.mark_lost(loan)
+}
+
+// A completion, and the lease on its buffer unless it's final.
+pub data Reaped { completion: Completion, lease: Lease? }
+
+// Takes up to `limit` completions from the ring, oldest first. It's one step, so that nobody sees a
+// buffer that has left the ring and isn't yet taken.
+pub fn reap(limit: Size) -> List<Reaped> {
+  atomic Nic {
+    var batch = List<Reaped>()
+    for completion in Nic.advance_head(limit) {
+      batch.push(Reaped { completion, lease: take_buffer(completion) })
+    }
+
+    batch
+  }
+}
+
+fn take_buffer(completion: Completion) -> Lease? {
+  loan = try completion.loan()
+  Nic.mark_taken(loan)
+  Lease { loan }
+}
