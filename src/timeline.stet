@@ -1,0 +1,113 @@
+// Simulated time for a set of tasks. Only one actor has the turn at once, and time jumps to the
+// next that's due, so a run doesn't depend on the machine's speed or on how it orders its tasks.
+import tasks { Notify }
+
+// Microseconds since the run began. It's wide enough that no run of sleeps can overflow it.
+pub type Time = i128
+
+// What an actor can wait for.
+pub type Topic = completion | free_slot | request(connection: Int)
+
+// Turns at the same time go in the order they were booked.
+data Turn { time: Time, booking: Int, actor: Int }
+
+fn is_sooner(a: Turn, b: Turn) -> Bool { (a.time, a.booking) < (b.time, b.booking) }
+
+pub shared port Timeline = Schedule {
+  now,
+  book,
+  join_line,
+  wake_one,
+  pass_turn,
+  may_run,
+  is_over,
+  signal,
+}
+
+pub type Schedule {
+  signals: List<Notify>,
+  time: Time = 0,
+  booking_count: Int = 0,
+  turns: Heap<Turn> = Heap(),
+  lines: Map<Topic, Deque<Int>> = Map(),
+
+  // It's none once nobody is due, which is the end of the run.
+  running: Int? = 0,
+}
+
+// The actors are numbered from 0, and start in that order.
+pub fn Schedule.new(actor_count: Size) -> Schedule {
+  var schedule = Schedule { signals: List.filled_by(actor_count, _ => Notify.new()) }
+  for actor in 1..actor_count { schedule.book(actor, 0) }
+  schedule
+}
+
+fn Schedule.now(self) -> Time { @time }
+
+fn Schedule.signal(self, actor: Int) -> Notify { @signals[actor] }
+
+fn Schedule.is_over(self) -> Bool { @running is none }
+
+fn Schedule.may_run(self, actor: Int) -> Bool { @running == actor or @is_over() }
+
+// A time that has passed means now.
+fn Schedule.book(edit self, actor: Int, time: Time) {
+  @booking_count += 1
+  @turns.push(Turn { time: max(time, @time), booking: @booking_count, actor }, is_sooner)
+}
+
+fn Schedule.join_line(edit self, actor: Int, topic: Topic) {
+  @lines.get_or_insert(topic, Deque()).push_back(actor)
+}
+
+// Makes the actor that has waited longest for the topic due now, if there is one.
+fn Schedule.wake_one(edit self, topic: Topic) {
+  edit line = @lines.get(topic) else return
+  actor = line.pop_front() else return
+  @book(actor, @time)
+}
+
+fn Schedule.pass_turn(edit self) {
+  if @is_over() { return }
+  if @turns.pop(is_sooner) is some(turn) {
+    @time = turn.time
+    @running = turn.actor
+    @signals[turn.actor].wake_all()
+  } else {
+    @running = none
+    for signal in @signals { signal.wake_all() }
+  }
+}
+
+pub type Actor { number: Int, signal: Notify }
+
+// Runs `work` as that actor. Each of the schedule's actors needs a task that calls this.
+pub fn act(number: Int, work: fn(Actor)) {
+  actor = Actor { number, signal: Timeline.signal(number) }
+  actor.wait_for_turn()
+  work(actor)
+  Timeline.pass_turn()
+}
+
+fn Actor.wait_for_turn(self) {
+  if not @signal.wait_until(forever, () => Timeline.may_run(@number)) {
+    panic("nothing cancels an actor")
+  }
+}
+
+// Others that are due by then go first, even if the time has already come.
+pub fn Actor.sleep_until(self, time: Time) {
+  Timeline.book(@number, time)
+  Timeline.pass_turn()
+  @wait_for_turn()
+}
+
+pub fn Actor.sleep(self, duration: Duration) { @sleep_until(Timeline.now() + duration.micros()) }
+
+// Returns false if nobody is left to wake it. The run is then over, and the actor has to return.
+pub fn Actor.wait_for(self, topic: Topic) -> Bool {
+  Timeline.join_line(@number, topic)
+  Timeline.pass_turn()
+  @wait_for_turn()
+  not Timeline.is_over()
+}
