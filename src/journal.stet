@@ -1,0 +1,17 @@
+// Everything that happens in a run, in order. The report is worked out from these events alone.
+import ./completion { Completion, Loan, RequestId }
+import ./timeline { Time, Timeline }
+
+pub type Event =
+  | requested(request: RequestId, group: Int)
+  | posted(Completion)
+  | found_ring_full(connection: Int)
+  | reaped(consumer: Int, batch: List<Completion>)
+  | processed(consumer: Int, loan: Loan, length: Int)
+  | returned(consumer: Int, loan: Loan)
+
+pub port Journal {
+  add(time: Time, event: Event)
+}
+
+pub fn record(event: Event) { Journal.add(Timeline.now(), event) }

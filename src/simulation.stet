@@ -1,0 +1,32 @@
+// One run: a task for each connection and each consumer, and one that posts the first requests.
+import tasks
+import ./consumer
+import ./device { Device }
+import ./driver { Nic }
+import ./link
+import ./options { Options }
+import ./requests { Stalled, StalledConnections }
+import ./timeline { Actor, Schedule, Timeline }
+
+// Runs until nothing more can happen, and tells the Journal all that does.
+pub fn run(options: Options) {
+  actor_count = 1 + options.consumers + options.connections
+  with Nic = Device(options.layout()),
+      Timeline = Schedule(actor_count),
+      Stalled = StalledConnections() {
+    tasks.each_index(
+      actor_count,
+      number => timeline.act(number, actor => play(actor, options, number)),
+    )
+  }
+}
+
+fn play(actor: Actor, options: Options, number: Int) {
+  if number == 0 {
+    for connection in 0..options.connections { requests.post(options, connection) }
+  } else if number <= options.consumers {
+    consumer.run(actor, options, number - 1)
+  } else {
+    link.run(actor, options, number - 1 - options.consumers)
+  }
+}

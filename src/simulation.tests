@@ -1,0 +1,164 @@
+// Whole runs, judged by an auditor that follows their events and knows only the spec's rules.
+import sim { always }
+import ./completion { Completion, Ending, Loan, RequestId }
+import ./journal { Event, Journal }
+import ./timeline { Time }
+import ./traffic { Dice }
+
+type Holder = ring | consumer(Int)
+
+shared type Auditor {
+  options: Options,
+  events: List<(Time, Event)> = [],
+  groups: Map<RequestId, Int> = Map(),
+  endings: Map<RequestId, Ending> = Map(),
+  ring: Deque<Completion> = Deque(),
+  holders: Map<(Int, Int), Holder> = Map(),  // By group and buffer id.
+  bytes_posted: Map<Int, Int> = Map(),       // By connection.
+  bytes_processed: Int = 0,
+  has_posted_after_final: Bool = false,
+}
+
+Auditor is Journal {
+  fn add(edit self, time: Time, event: Event) {
+    if @events.last() is some((previous, _)) { expect previous <= time }
+    @events.push((time, event))
+    match event {
+      :requested(request, group) => @groups[request] = group
+      :posted(completion) => @check_posted(completion)
+      :found_ring_full(_) => expect @ring.size == @options.ring
+      :reaped(consumer, batch) => @check_reaped(consumer, batch)
+      :processed(consumer, loan, length) => {
+        expect @holders.get((loan.group, loan.id)) == :consumer(consumer)
+        @bytes_processed += length
+      }
+      :returned(consumer, loan) =>
+        expect @holders.swap_remove((loan.group, loan.id)) == :consumer(consumer)
+    }
+  }
+}
+
+fn Auditor.check_posted(edit self, completion: Completion) {
+  Completion { request, outcome } = completion
+  if @endings.has(request) { @has_posted_after_final = true }
+  @ring.push_back(completion)
+  expect @ring.size <= @options.ring
+
+  match outcome {
+    :data(loan, offset, length) => {
+      expect @groups.get(request) == loan.group and 0 <= loan.id < @options.buffers
+      expect not @holders.has((loan.group, loan.id))
+      @holders[(loan.group, loan.id)] = :ring
+
+      edit posted = @bytes_posted.get_or_insert(request.connection, 0)
+      expect offset == posted and 1 <= length <= @options.buffer_size
+      posted += length
+    }
+    :final(ending) => {
+      @endings[request] = ending
+      if ending is :out_of_buffers {
+        expect @holders.keys().count(key => @groups.get(request) == key.0) == @options.buffers
+      }
+    }
+  }
+}
+
+fn Auditor.check_reaped(edit self, consumer: Int, batch: [Completion]) {
+  expect batch.size == min(@options.batch, @ring.size)
+  for completion in batch {
+    expect @ring.pop_front() == completion
+    if completion.loan() is some(loan) { @holders[(loan.group, loan.id)] = :consumer(consumer) }
+  }
+}
+
+// Every request has had its final completion, and every completion has been dealt with.
+fn Auditor.expect_settled(self) {
+  expect @endings.size == @groups.size and @ring.is_empty() and @holders.is_empty()
+  expect @bytes_processed == @bytes_posted.values().sum()
+}
+
+fn Auditor.expect_all_received(self) {
+  for connection in 0..@options.connections {
+    var dice = Dice.for_connection(@options, connection), sent = 0
+    for _ in 0..@options.chunks {
+      _ = dice.vary_time(@options.gap)
+      sent += dice.vary(@options.chunk_size)
+    }
+
+    expect (@bytes_posted.get(connection) else 0) == sent
+  }
+
+  expect @endings.values().count(ending => ending is :closed) == @options.connections
+}
+
+fn audit(options: Options) -> Auditor {
+  var auditor = Auditor { options }
+  with Journal = edit auditor {
+    always(() => not Journal.has_posted_after_final, () => run(options))
+  }
+
+  auditor
+}
+
+// Small enough that groups run dry, rings fill and events tie.
+type Few = Int where 1 <= it <= 4
+type Some = Int where 0 <= it <= 8
+
+data Draw {
+  connections: Few,
+  chunks: Some,
+  chunk_size: Few,
+  gap: Some,
+  groups: Few,
+  buffers: Few,
+  buffer_size: Few,
+  ring_bits: Few,
+  before_wrap: Some,
+  consumers: Few,
+  batch: Few,
+  work: Some,
+  jitter: options.Jitter,
+  seed: Int,
+}
+
+fn Draw.options(self) -> Options {
+  Options {
+    connections: @connections,
+    chunks: @chunks,
+    chunk_size: @chunk_size,
+    gap: @gap * 1us,
+    groups: @groups,
+    buffers: @buffers,
+    buffer_size: @buffer_size,
+    ring: u16(1 << (@ring_bits - 1)),
+    ring_start: u16(65_535 - @before_wrap),
+    consumers: @consumers,
+    batch: @batch,
+    work: @work * 1us,
+    jitter: @jitter,
+    seed: @seed,
+  }
+}
+
+test "any run keeps the rules, and receives all that was sent" (draw: Draw) {
+  auditor = audit(draw.options())
+  auditor.expect_settled()
+  auditor.expect_all_received()
+}
+
+const crowded = Options {
+  connections: 3,
+  chunks: 4,
+  gap: 5us,
+  buffers: 3,
+  ring: 2,
+  ring_start: 65_533,
+  consumers: 2,
+}
+
+test "a run is the same in every order of its tasks" with Journal = Auditor { options: crowded } {
+  always(() => not Journal.has_posted_after_final, () => simulate(() => run(crowded)))
+  expect Journal.events == audit(crowded).events
+  expect Journal.endings.values().has(:out_of_buffers)
+  expect Journal.events.any(((_, event)) => event is :found_ring_full(_))
+}

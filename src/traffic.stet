@@ -1,0 +1,37 @@
+// What the connections send, and how sizes and times vary.
+import random { Rng }
+import ./options { Jitter, Options }
+
+// Each byte depends on its connection and its offset, so a consumer can tell if it got another's.
+pub fn stream_bytes(connection: Int, offset: Int, length: Size) -> List<u8> {
+  start = u64(offset) +% (u64(connection) *% 0x1_0000_01b3)
+  List.filled_by(length, i => u8(((start +% u64(i)) *% 0x9e37_79b9_7f4a_7c15) >> 56))
+}
+
+// Each connection and consumer has its own, so the traffic doesn't depend on how it's received.
+pub type Dice { rng: Rng, jitter: Jitter }
+
+pub fn Dice.for_connection(options: Options, connection: Int) -> Dice {
+  Dice { rng: random.stream(options.seed, 2 * connection), jitter: options.jitter }
+}
+
+pub fn Dice.for_consumer(options: Options, consumer: Int) -> Dice {
+  Dice { rng: random.stream(options.seed, 2 * consumer + 1), jitter: options.jitter }
+}
+
+// A number within the jitter of the average. It's only 0 if the average is.
+pub fn Dice.vary(edit self, average: Int) -> Int {
+  spread = Int(i128(average) * @jitter / 100)
+  average - spread + @rng.below(2 * spread + 1)
+}
+
+pub fn Dice.vary_time(edit self, average: Duration) -> i128 { @vary(average.micros()) }
+
+test "sizes cover the jitter's whole range, and no more" {
+  var dice = Dice.for_connection(Options { jitter: 20 }, 0)
+  sizes = List.filled_by(200, _ => dice.vary(10))
+  expect Set.of(sizes) == Set.of([8, 9, 10, 11, 12])
+}
+
+expect stream_bytes(1, 0, 9)[4..] == stream_bytes(1, 4, 5)
+expect stream_bytes(1, 0, 9) != stream_bytes(2, 0, 9)
