@@ -8,7 +8,11 @@ pub data RequestId { connection: Int, number: Int }
 pub data Loan { group: Int, id: Int, round: Int }
 
 // Why a request ended.
-pub type Ending = closed | out_of_buffers | canceled
+pub table Ending | description: Str {
+  closed         | "closed"
+  out_of_buffers | "out of buffers"
+  canceled       | "canceled"
+}
 
 pub type Outcome =
   | data(loan: Loan, offset: Int, length: Int)  // `offset` is its place in the connection's stream.

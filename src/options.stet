@@ -1,4 +1,5 @@
 // What a run simulates. The comments on `Options` are the command's help.
+import cli
 import ./buffers { BufferCount }
 import ./device { Layout, Positive }
 import ./ring { Capacity }
@@ -26,6 +27,8 @@ pub data Options {
   jitter: Jitter = 50,         // how far sizes and times vary from their averages, in percent
   seed: Int = 1,               // chooses how they vary
 }
+
+pub Options is cli.Cli
 
 pub fn Options.layout(self) -> Layout {
   Layout {

@@ -4,8 +4,8 @@ import ./completion { Completion }
 
 // A power of two divides the counters' range, so the slots stay in order across a wrap. At 65,536,
 // a full ring would look like an empty one.
-pub type Capacity = u16
-  where it != 0 and (it & (it -% 1)) == 0, "has to be a power of two from 1 to 32,768"
+pub type Capacity = Int
+  where 1 <= it <= 32_768 and (it & (it - 1)) == 0, "has to be a power of two from 1 to 32,768"
 
 pub fn free_slots(head: u16, tail: u16, capacity: Capacity) -> Int {
   require tail -% head <= capacity
@@ -13,15 +13,15 @@ pub fn free_slots(head: u16, tail: u16, capacity: Capacity) -> Int {
   claim 0 <= result <= capacity
 
   // The slots that aren't free are exactly those from the head up to the tail.
-  claim (Int(head) + Int(capacity) - result) % 65_536 == tail
+  claim (Int(head) + capacity - result) % 65_536 == tail
 
-  Int(capacity - (tail -% head))
+  capacity - Int(tail -% head)
 }
 
 fn slot_of(counter: u16, capacity: Capacity) -> Int {
   claim 0 <= result < capacity
 
-  Int(counter & (capacity - 1))
+  Int(counter) & (capacity - 1)
 }
 
 // The counter that's `distance` places after `head`.

@@ -8,13 +8,13 @@ expect free_slots(0, 0, 8) == 8
 expect free_slots(65_534, 1, 8) == 5
 expect free_slots(65_535, 7, 8) == 0
 expect free_slots(32_768, 0, 32_768) == 0
-expect Capacity.of(0) is none and Capacity.of(12) is none
+expect Capacity.of(0) is none and Capacity.of(12) is none and Capacity.of(65_536) is none
 
 type Limit = Int where 0 <= it <= 9
 type Step = post | post_until_full | reap(Limit)
 
 test "a ring agrees with a plain list, across a wrap" (steps: List<Step>) {
-  capacity = each(u16(1), 2, 8)
+  capacity = each(1, 2, 8)
   var ring = Ring(capacity, each(u16(0), 65_530, 65_535)), model = List<Completion>()
   for number, step in steps {
     match step {
@@ -22,7 +22,7 @@ test "a ring agrees with a plain list, across a wrap" (steps: List<Step>) {
         ring.post(numbered(number))
         model.push(numbered(number))
       }
-      :post_until_full => for i in model.size..Int(capacity) {
+      :post_until_full => for i in model.size..capacity {
         ring.post(numbered(1000 * number + i))
         model.push(numbered(1000 * number + i))
       }

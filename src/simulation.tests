@@ -130,7 +130,7 @@ fn Draw.options(self) -> Options {
     groups: @groups,
     buffers: @buffers,
     buffer_size: @buffer_size,
-    ring: u16(1 << (@ring_bits - 1)),
+    ring: 1 << (@ring_bits - 1),
     ring_start: u16(65_535 - @before_wrap),
     consumers: @consumers,
     batch: @batch,

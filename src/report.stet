@@ -1,0 +1,110 @@
+// Adds up a run's events, and words the result.
+import ./completion { Completion, Ending }
+import ./journal { Event }
+import ./timeline { Time }
+
+// A level that rises and falls, and the highest that it has been.
+data Gauge { level: Int = 0, peak: Int = 0 }
+
+fn Gauge.add(edit self, change: Int) {
+  @level += change
+  @peak = max(@peak, @level)
+}
+
+pub type Report {
+  end_time: Time = 0,
+  bytes: Int = 0,
+  buffers_processed: Int = 0,
+  request_count: Int = 0,
+  endings: Map<Ending, Int> = Map(),
+  slots_in_use: Gauge = Gauge {},
+  buffers_in_use: Gauge = Gauge {},
+  full_ring_waits: Int = 0,
+
+  // A stall lasts from a request's running out of buffers until its connection's next request.
+  stalled_since: Map<Int, Time> = Map(),
+  total_stall: Time = 0,
+  longest_stall: Time = 0,
+}
+
+pub fn Report.new() -> Report { Report {} }
+
+pub fn Report.add(edit self, time: Time, event: Event) {
+  @end_time = time
+  match event {
+    :requested(request, _) => {
+      @request_count += 1
+      @end_stall(request.connection)
+    }
+    :posted(completion) => @add_posted(completion)
+    :found_ring_full(_) => @full_ring_waits += 1
+    :reaped(_, batch) => @slots_in_use.add(-batch.size)
+    :processed(_, _, length) => {
+      @bytes += length
+      @buffers_processed += 1
+    }
+    :returned(_, _) => @buffers_in_use.add(-1)
+  }
+}
+
+fn Report.add_posted(edit self, completion: Completion) {
+  @slots_in_use.add(1)
+  match completion.outcome {
+    :data(_, _, _) => @buffers_in_use.add(1)
+    :final(ending) => {
+      @endings.increment(ending)
+      if ending is :out_of_buffers { @stalled_since[completion.request.connection] = @end_time }
+    }
+  }
+}
+
+fn Report.end_stall(edit self, connection: Int) {
+  since = @stalled_since.swap_remove(connection) else return
+  @total_stall += @end_time - since
+  @longest_stall = max(@longest_stall, @end_time - since)
+}
+
+pub fn Report.lines(self) -> List<Text> {
+  rows: List<(Text, Text)> = [
+    ("time", "{milliseconds(@end_time)}, simulated"),
+    ("received", "{counted(@bytes, "byte")} in {counted(@buffers_processed, "buffer")}"),
+    ("throughput", @throughput()),
+    ("requests", @requests()),
+    ("stalls", @stalls()),
+    ("buffers", "at most {@buffers_in_use.peak.with_commas()} in use"),
+    ("ring", @ring()),
+  ]
+  rows.map(((label, value)) => "{label.pad_end(12)}{value}")
+}
+
+fn Report.throughput(self) -> Text {
+  if @end_time == 0 { return "not measured, since no time passed" }
+
+  // A byte per microsecond is a megabyte per second.
+  megabytes = F64(@bytes) / F64(@end_time)
+  buffers = Int(i128(@buffers_processed) * 1_000_000 / @end_time)
+  "{megabytes.to_fixed(2)} MB/s, {counted(buffers, "buffer")}/s"
+}
+
+fn Report.ended(self, ending: Ending) -> Int { @endings.get(ending) else 0 }
+
+fn Report.requests(self) -> Text {
+  parts = Ending.all.map(ending => "{@ended(ending).with_commas()} {ending.description}")
+  "{@request_count.with_commas()}: {parts.join(", ")}"
+}
+
+fn Report.stalls(self) -> Text {
+  count = @ended(:out_of_buffers)
+  if count == 0 { return "none" }
+  "{count.with_commas()}: {milliseconds(@total_stall)} in all, longest {milliseconds(@longest_stall)}"
+}
+
+fn Report.ring(self) -> Text {
+  "at most {counted(@slots_in_use.peak, "slot")} in use, {counted(@full_ring_waits, "wait")} for a slot"
+}
+
+fn counted(count: Int, noun: Str) -> Text {
+  "{count.with_commas()} {noun}{if count == 1 { "" } else { "s" }}"
+}
+
+fn milliseconds(time: Time) -> Text { "{time / 1000}.{Int(time % 1000).zero_pad(3)} ms" }
