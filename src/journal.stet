@@ -4,6 +4,7 @@ import ./timeline { Time, Timeline }
 
 pub type Event =
   | requested(request: RequestId, group: Int)
+  | gave_up(connection: Int)  // It was stalled at the cancel, so it had no request to cancel.
   | posted(Completion)
   | found_ring_full(connection: Int)
   | reaped(consumer: Int, batch: List<Completion>)

@@ -13,13 +13,14 @@ fn printed(report: Str, exit_code: Int = 0) -> CommandResult {
 test "a consumer that keeps up needs one request and one buffer" with scenarios {
   with_tool(
     () => expect run_command("{steady} --work 5us") == printed("""
-      time        0.035 ms, simulated
-      received    300 bytes in 3 buffers
-      throughput  8.57 MB/s, 85,714 buffers/s
-      requests    1: 1 closed, 0 out of buffers, 0 canceled
-      stalls      none
-      buffers     at most 1 in use
-      ring        at most 2 slots in use, 0 waits for a slot
+      time         0.035 ms, simulated
+      received     300 bytes in 3 buffers
+      throughput   8.57 MB/s, 85,714 buffers/s
+      connections  1 closed, 0 canceled
+      requests     1: 1 closed, 0 out of buffers, 0 canceled
+      stalls       none
+      buffers      at most 1 in use
+      ring         at most 2 slots in use, 0 waits for a slot
       """)
   )
 }
@@ -29,13 +30,14 @@ test "a consumer that keeps up needs one request and one buffer" with scenarios 
 test "a slow consumer stalls its connection" with scenarios {
   with_tool(
     () => expect run_command("{steady} --work 25us --buffers 1") == printed("""
-      time        0.085 ms, simulated
-      received    300 bytes in 3 buffers
-      throughput  3.53 MB/s, 35,294 buffers/s
-      requests    3: 1 closed, 2 out of buffers, 0 canceled
-      stalls      2: 0.040 ms in all, longest 0.025 ms
-      buffers     at most 1 in use
-      ring        at most 2 slots in use, 0 waits for a slot
+      time         0.085 ms, simulated
+      received     300 bytes in 3 buffers
+      throughput   3.53 MB/s, 35,294 buffers/s
+      connections  1 closed, 0 canceled
+      requests     3: 1 closed, 2 out of buffers, 0 canceled
+      stalls       2: 0.040 ms in all, longest 0.025 ms
+      buffers      at most 1 in use
+      ring         at most 2 slots in use, 0 waits for a slot
       """)
   )
 }
@@ -45,21 +47,51 @@ test "a slow consumer stalls its connection" with scenarios {
 test "a full ring holds data up, and isn't a stall" with scenarios {
   with_tool(
     () => expect run_command("{steady} --work 25us --ring 1") == printed("""
-      time        0.085 ms, simulated
-      received    300 bytes in 3 buffers
-      throughput  3.53 MB/s, 35,294 buffers/s
-      requests    1: 1 closed, 0 out of buffers, 0 canceled
-      stalls      none
-      buffers     at most 2 in use
-      ring        at most 1 slot in use, 2 waits for a slot
+      time         0.085 ms, simulated
+      received     300 bytes in 3 buffers
+      throughput   3.53 MB/s, 35,294 buffers/s
+      connections  1 closed, 0 canceled
+      requests     1: 1 closed, 0 out of buffers, 0 canceled
+      stalls       none
+      buffers      at most 2 in use
+      ring         at most 1 slot in use, 2 waits for a slot
       """)
   )
+}
+
+// Only the chunks at 10 and 20 come before the cancel.
+test "a cancel ends the request, and what was posted is still processed" with scenarios {
+  with_tool(
+    () => expect run_command("{steady} --work 8us --cancel-at 25us") == printed("""
+      time         0.028 ms, simulated
+      received     200 bytes in 2 buffers
+      throughput   7.14 MB/s, 71,428 buffers/s
+      connections  0 closed, 1 canceled
+      requests     1: 0 closed, 0 out of buffers, 1 canceled
+      stalls       none
+      buffers      at most 1 in use
+      ring         at most 1 slot in use, 0 waits for a slot
+      """)
+  )
+}
+
+// The second consumer sees the stall at 20, and the buffer isn't back until 35.
+test "a connection that's stalled at the cancel gets no new request" with scenarios {
+  with_tool(() => {
+    report = run_command("{steady} --work 25us --buffers 1 --consumers 2 --cancel-at 27us").stdout
+    expect report.contains("0 closed, 1 canceled\nrequests     1: 0 closed, 1 out of buffers")
+    expect report.contains("1: 0.007 ms in all")
+  })
+}
+
+test "a cancel after the end changes nothing" with scenarios {
+  with_tool(() => expect run_command("{steady} --cancel-at 1h") == run_command(steady))
 }
 
 test "a large chunk is split, and a run may take no time" with scenarios {
   with_tool(() => {
     expect run_command("{steady} --buffer-size 40").stdout.contains("300 bytes in 9 buffers")
-    expect run_command("--chunks 0").stdout.contains("throughput  not measured")
+    expect run_command("--chunks 0").stdout.contains("throughput   not measured")
   })
 }
 

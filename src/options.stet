@@ -24,6 +24,7 @@ pub data Options {
   consumers: Positive = 3,     // how many tasks read completions
   batch: Positive = 8,         // the most completions that one reap takes
   work: Delay = 30us,          // the average time to process a buffer
+  cancel_at: Delay? = none,    // cancel every request at this time, and post no more
   jitter: Jitter = 50,         // how far sizes and times vary from their averages, in percent
   seed: Int = 1,               // chooses how they vary
 }

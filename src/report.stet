@@ -17,11 +17,13 @@ pub type Report {
   buffers_processed: Int = 0,
   request_count: Int = 0,
   endings: Map<Ending, Int> = Map(),
+  given_up_count: Int = 0,
   slots_in_use: Gauge = Gauge {},
   buffers_in_use: Gauge = Gauge {},
   full_ring_waits: Int = 0,
 
-  // A stall lasts from a request's running out of buffers until its connection's next request.
+  // A stall lasts from a request's running out of buffers until its connection gets another, or is
+  // canceled.
   stalled_since: Map<Int, Time> = Map(),
   total_stall: Time = 0,
   longest_stall: Time = 0,
@@ -35,6 +37,10 @@ pub fn Report.add(edit self, time: Time, event: Event) {
     :requested(request, _) => {
       @request_count += 1
       @end_stall(request.connection)
+    }
+    :gave_up(connection) => {
+      @given_up_count += 1
+      @end_stall(connection)
     }
     :posted(completion) => @add_posted(completion)
     :found_ring_full(_) => @full_ring_waits += 1
@@ -69,12 +75,13 @@ pub fn Report.lines(self) -> List<Text> {
     ("time", "{milliseconds(@end_time)}, simulated"),
     ("received", "{counted(@bytes, "byte")} in {counted(@buffers_processed, "buffer")}"),
     ("throughput", @throughput()),
+    ("connections", @connections()),
     ("requests", @requests()),
     ("stalls", @stalls()),
     ("buffers", "at most {@buffers_in_use.peak.with_commas()} in use"),
     ("ring", @ring()),
   ]
-  rows.map(((label, value)) => "{label.pad_end(12)}{value}")
+  rows.map(((label, value)) => "{label.pad_end(13)}{value}")
 }
 
 fn Report.throughput(self) -> Text {
@@ -87,6 +94,11 @@ fn Report.throughput(self) -> Text {
 }
 
 fn Report.ended(self, ending: Ending) -> Int { @endings.get(ending) else 0 }
+
+fn Report.connections(self) -> Text {
+  canceled = @ended(:canceled) + @given_up_count
+  "{@ended(:closed).with_commas()} closed, {canceled.with_commas()} canceled"
+}
 
 fn Report.requests(self) -> Text {
   parts = Ending.all.map(ending => "{@ended(ending).with_commas()} {ending.description}")

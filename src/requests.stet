@@ -2,22 +2,32 @@
 // and gets a new request once there's a buffer for it.
 import ./driver { Nic }
 import ./journal { record }
+import ./link
 import ./options { Options }
-import ./timeline { Timeline }
+import ./timeline { Actor, Timeline }
 
-pub shared port Stalled = StalledConnections { push, pop }
+pub shared port Stalled = StalledConnections { push, pop, stop }
 
-pub type StalledConnections { by_group: Map<Int, Deque<Int>> }
+pub type StalledConnections { by_group: Map<Int, Deque<Int>>, is_stopped: Bool = false }
 
 pub fn StalledConnections.new() -> StalledConnections { StalledConnections { by_group: Map() } }
 
-fn StalledConnections.push(edit self, group: Int, connection: Int) {
+// Returns false after `stop`.
+fn StalledConnections.push(edit self, group: Int, connection: Int) -> Bool {
+  if @is_stopped { return false }
   @by_group.get_or_insert(group, Deque()).push_back(connection)
+  true
 }
 
 fn StalledConnections.pop(edit self, group: Int) -> Int? {
   edit line = try @by_group.get(group)
   line.pop_front()
+}
+
+// Removes and returns all of them.
+fn StalledConnections.stop(edit self) -> List<Int> {
+  @is_stopped = true
+  replace(edit @by_group, Map()).values().flat_map(line => line.into_list())
 }
 
 pub fn post(options: Options, connection: Int) {
@@ -29,7 +39,7 @@ pub fn post(options: Options, connection: Int) {
 
 pub fn stall(options: Options, connection: Int) {
   group = options.group_of(connection)
-  Stalled.push(group, connection)
+  if not Stalled.push(group, connection) { return record(:gave_up(connection)) }
 
   // Buffers may have come back while the final completion was waiting to be read.
   resume_one(options, group)
@@ -39,4 +49,13 @@ pub fn stall(options: Options, connection: Int) {
 // again.
 pub fn resume_one(options: Options, group: Int) {
   if not Nic.is_dry(group) and Stalled.pop(group) is some(connection) { post(options, connection) }
+}
+
+// A cancel needs a slot for its final completion. Until it gets one, its request may deliver more.
+pub fn cancel_all(actor: Actor, options: Options) {
+  for connection in Stalled.stop() { record(:gave_up(connection)) }
+  for connection in 0..options.connections {
+    request = Nic.open_request(connection) else continue
+    _ = link.post_when_room(actor, connection, () => Nic.cancel(request))
+  }
 }

@@ -1,4 +1,4 @@
-// One run: a task for each connection and each consumer, and one that posts the first requests.
+// One run: a task for each connection and each consumer, and one that starts and cancels them.
 import tasks
 import ./consumer
 import ./device { Device }
@@ -23,10 +23,18 @@ pub fn run(options: Options) {
 
 fn play(actor: Actor, options: Options, number: Int) {
   if number == 0 {
-    for connection in 0..options.connections { requests.post(options, connection) }
+    direct(actor, options)
   } else if number <= options.consumers {
     consumer.run(actor, options, number - 1)
   } else {
     link.run(actor, options, number - 1 - options.consumers)
+  }
+}
+
+fn direct(actor: Actor, options: Options) {
+  for connection in 0..options.connections { requests.post(options, connection) }
+  if options.cancel_at is some(delay) {
+    actor.sleep(delay)
+    requests.cancel_all(actor, options)
   }
 }

@@ -15,6 +15,7 @@ shared type Auditor {
   ring: Deque<Completion> = Deque(),
   holders: Map<(Int, Int), Holder> = Map(),  // By group and buffer id.
   bytes_posted: Map<Int, Int> = Map(),       // By connection.
+  finished: Set<Int> = Set(),                // The connections that have closed or been canceled.
   bytes_processed: Int = 0,
   has_posted_after_final: Bool = false,
 }
@@ -24,7 +25,12 @@ Auditor is Journal {
     if @events.last() is some((previous, _)) { expect previous <= time }
     @events.push((time, event))
     match event {
-      :requested(request, group) => @groups[request] = group
+      :requested(request, group) => {
+        if @options.cancel_at is some(limit) { expect time <= limit.micros() }
+        expect not @finished.has(request.connection)
+        @groups[request] = group
+      }
+      :gave_up(connection) => expect @finished.add(connection)
       :posted(completion) => @check_posted(completion)
       :found_ring_full(_) => expect @ring.size == @options.ring
       :reaped(consumer, batch) => @check_reaped(consumer, batch)
@@ -58,6 +64,8 @@ fn Auditor.check_posted(edit self, completion: Completion) {
       @endings[request] = ending
       if ending is :out_of_buffers {
         expect @holders.keys().count(key => @groups.get(request) == key.0) == @options.buffers
+      } else {
+        expect @finished.add(request.connection)
       }
     }
   }
@@ -146,6 +154,15 @@ test "any run keeps the rules, and receives all that was sent" (draw: Draw) {
   auditor.expect_all_received()
 }
 
+test "a cancel at any time stops every connection, and loses nothing that was posted" (
+  draw: Draw,
+  at: Some,
+) {
+  auditor = audit(Options { ..draw.options(), cancel_at: at * 3us })
+  auditor.expect_settled()
+  expect auditor.finished.size == draw.connections
+}
+
 const crowded = Options {
   connections: 3,
   chunks: 4,
@@ -161,4 +178,10 @@ test "a run is the same in every order of its tasks" with Journal = Auditor { op
   expect Journal.events == audit(crowded).events
   expect Journal.endings.values().has(:out_of_buffers)
   expect Journal.events.any(((_, event)) => event is :found_ring_full(_))
+}
+
+test "a cancel gets through a full ring, whenever it comes" {
+  auditor = audit(Options { ..crowded, ring: each(1, 2), cancel_at: each(0..200) * 1us })
+  auditor.expect_settled()
+  expect auditor.finished.size == crowded.connections
 }
