@@ -1,7 +1,8 @@
 // The program's side: tasks that reap completions, process their bytes and return their buffers.
 import ./completion { Completion }
-import ./driver { Lease, Reaped }
+import ./driver { Lease, Nic, Reaped }
 import ./journal { record }
+import ./mistakes
 import ./options { Options }
 import ./requests
 import ./timeline { Actor, Timeline }
@@ -56,7 +57,21 @@ fn Consumer.process(edit self, completion: Completion, lease: Lease) {
 
 fn Consumer.settle(self, take lease: Lease) {
   loan = lease.loan
+  if mistakes.is_due(@options, :leak) {
+    lease.report_lost()
+    return record(:lost(@number, loan))
+  }
+
   lease.give_back()
   record(:returned(@number, loan))
   requests.resume_one(@options, loan.group)
+
+  // The lease is gone, so these go straight to the device with the id that it had.
+  if mistakes.is_due(@options, :late_read) {
+    _ = Nic.read(loan) catch misuse { record(:refused(misuse)) }
+  }
+
+  if mistakes.is_due(@options, :double_return) {
+    Nic.give_back(loan) catch misuse { record(:refused(misuse)) }
+  }
 }

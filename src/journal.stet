@@ -1,5 +1,6 @@
 // Everything that happens in a run, in order. The report is worked out from these events alone.
 import ./completion { Completion, Loan, RequestId }
+import ./misuse { Misuse }
 import ./timeline { Time, Timeline }
 
 pub type Event =
@@ -10,6 +11,8 @@ pub type Event =
   | reaped(consumer: Int, batch: List<Completion>)
   | processed(consumer: Int, loan: Loan, length: Int)
   | returned(consumer: Int, loan: Loan)
+  | lost(consumer: Int, loan: Loan)
+  | refused(Misuse)
 
 pub port Journal {
   add(time: Time, event: Event)

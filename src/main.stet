@@ -1,6 +1,7 @@
 // ringsim [OPTIONS]
 //
-// Simulates one run of the receive interface, and prints its report.
+// Simulates one run of the receive interface, and prints its report. It exits with 1 if there was
+// any misuse, and with 2 for a wrong option.
 import cli
 import ./journal { Event, Journal }
 import ./options { Options }
@@ -18,7 +19,8 @@ fn main() -> u8 {
   chosen = cli.read<Options>("ringsim") catch e { return cli.report(e) }
   var observer = Observer { report: Report() }
   with Journal = edit observer { simulation.run(chosen) }
+  observer.report.finish()
 
   for line in observer.report.lines() { Console.print(line) }
-  0
+  if observer.report.has_misuse() { 1 } else { 0 }
 }

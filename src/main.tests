@@ -21,6 +21,7 @@ test "a consumer that keeps up needs one request and one buffer" with scenarios 
       stalls       none
       buffers      at most 1 in use
       ring         at most 2 slots in use, 0 waits for a slot
+      misuse       none
       """)
   )
 }
@@ -38,6 +39,7 @@ test "a slow consumer stalls its connection" with scenarios {
       stalls       2: 0.040 ms in all, longest 0.025 ms
       buffers      at most 1 in use
       ring         at most 2 slots in use, 0 waits for a slot
+      misuse       none
       """)
   )
 }
@@ -55,6 +57,7 @@ test "a full ring holds data up, and isn't a stall" with scenarios {
       stalls       none
       buffers      at most 2 in use
       ring         at most 1 slot in use, 2 waits for a slot
+      misuse       none
       """)
   )
 }
@@ -71,6 +74,7 @@ test "a cancel ends the request, and what was posted is still processed" with sc
       stalls       none
       buffers      at most 1 in use
       ring         at most 1 slot in use, 0 waits for a slot
+      misuse       none
       """)
   )
 }
@@ -86,6 +90,41 @@ test "a connection that's stalled at the cancel gets no new request" with scenar
 
 test "a cancel after the end changes nothing" with scenarios {
   with_tool(() => expect run_command("{steady} --cancel-at 1h") == run_command(steady))
+}
+
+// The only buffer is lost at 15, and the second chunk finds the group dry at 20.
+test "a leak is reported, and so is the connection that it starves" with scenarios {
+  report = """
+    time         0.020 ms, simulated
+    received     100 bytes in 1 buffer
+    throughput   5.00 MB/s, 50,000 buffers/s
+    connections  0 closed, 0 canceled, 1 starved by the loss of a whole group
+    requests     1: 0 closed, 1 out of buffers, 0 canceled
+    stalls       1: 0.000 ms in all, longest 0.000 ms
+    buffers      at most 1 in use
+    ring         at most 1 slot in use, 0 waits for a slot
+    misuse       lost a buffer: 1 time, first at 0.015 ms
+    """
+  with_tool(
+    () => expect run_command("{steady} --work 5us --buffers 1 --misuse leak") == printed(report, 1)
+  )
+}
+
+test "other misuse is reported, and changes nothing else" with scenarios {
+  (kind, line) = each(
+    ("double-return", "returned a buffer that it no longer held: 2 times, first at 0.040 ms"),
+    ("late-read", "read a buffer that it no longer held: 2 times, first at 0.040 ms"),
+    (
+      "double-post",
+      "posted a request on a connection that already had one: 1 time, first at 0.000 ms",
+    ),
+    ("unknown-group", "posted a request that named an unknown group: 1 time, first at 0.000 ms"),
+  )
+  with_tool(() => {
+    stdout = run_command(steady).stdout.replace("misuse       none", "misuse       {line}")
+    expect run_command("{steady} --misuse {kind} --misuse-every 2")
+      == CommandResult { exit_code: 1, stdout }
+  })
 }
 
 test "a large chunk is split, and a run may take no time" with scenarios {
@@ -105,6 +144,8 @@ test "a value out of range is refused, by its option's name" with scenarios {
     ("--chunks", "-1"),
     ("--gap", "-1ms"),
     ("--jitter", "100"),
+    ("--misuse", "other"),
+    ("--misuse-every", "0"),
   )
   with_tool(() => {
     outcome = run_command("{option}={value}")

@@ -1,6 +1,7 @@
 // Adds up a run's events, and words the result.
 import ./completion { Completion, Ending }
 import ./journal { Event }
+import ./misuse { Misuse }
 import ./timeline { Time }
 
 // A level that rises and falls, and the highest that it has been.
@@ -10,6 +11,8 @@ fn Gauge.add(edit self, change: Int) {
   @level += change
   @peak = max(@peak, @level)
 }
+
+data Incidents { count: Int = 0, first_time: Time }
 
 pub type Report {
   end_time: Time = 0,
@@ -21,6 +24,8 @@ pub type Report {
   slots_in_use: Gauge = Gauge {},
   buffers_in_use: Gauge = Gauge {},
   full_ring_waits: Int = 0,
+  misuse: Map<Misuse, Incidents> = Map(),
+  starved_count: Int = 0,
 
   // A stall lasts from a request's running out of buffers until its connection gets another, or is
   // canceled.
@@ -50,7 +55,23 @@ pub fn Report.add(edit self, time: Time, event: Event) {
       @buffers_processed += 1
     }
     :returned(_, _) => @buffers_in_use.add(-1)
+    :lost(_, _) => @add_misuse(:leak)  // Its buffer stays in use.
+    :refused(kind) => @add_misuse(kind)
   }
+}
+
+// Call this when the run is over. A connection that's still stalled then has starved.
+pub fn Report.finish(edit self) {
+  for connection in @stalled_since.keys() {
+    @starved_count += 1
+    @end_stall(connection)
+  }
+}
+
+pub fn Report.has_misuse(self) -> Bool { not @misuse.is_empty() }
+
+fn Report.add_misuse(edit self, kind: Misuse) {
+  @misuse.get_or_insert(kind, Incidents { first_time: @end_time }).count += 1
 }
 
 fn Report.add_posted(edit self, completion: Completion) {
@@ -71,7 +92,7 @@ fn Report.end_stall(edit self, connection: Int) {
 }
 
 pub fn Report.lines(self) -> List<Text> {
-  rows: List<(Text, Text)> = [
+  var rows: List<(Text, Text)> = [
     ("time", "{milliseconds(@end_time)}, simulated"),
     ("received", "{counted(@bytes, "byte")} in {counted(@buffers_processed, "buffer")}"),
     ("throughput", @throughput()),
@@ -81,6 +102,8 @@ pub fn Report.lines(self) -> List<Text> {
     ("buffers", "at most {@buffers_in_use.peak.with_commas()} in use"),
     ("ring", @ring()),
   ]
+  if not @has_misuse() { rows.push(("misuse", "none")) }
+  for kind, incidents in @misuse { rows.push(("misuse", incidents.text(kind))) }
   rows.map(((label, value)) => "{label.pad_end(13)}{value}")
 }
 
@@ -97,7 +120,9 @@ fn Report.ended(self, ending: Ending) -> Int { @endings.get(ending) else 0 }
 
 fn Report.connections(self) -> Text {
   canceled = @ended(:canceled) + @given_up_count
-  "{@ended(:closed).with_commas()} closed, {canceled.with_commas()} canceled"
+  text = "{@ended(:closed).with_commas()} closed, {canceled.with_commas()} canceled"
+  if @starved_count == 0 { return text }
+  "{text}, {@starved_count.with_commas()} starved by the loss of a whole group"
 }
 
 fn Report.requests(self) -> Text {
@@ -113,6 +138,10 @@ fn Report.stalls(self) -> Text {
 
 fn Report.ring(self) -> Text {
   "at most {counted(@slots_in_use.peak, "slot")} in use, {counted(@full_ring_waits, "wait")} for a slot"
+}
+
+fn Incidents.text(self, kind: Misuse) -> Text {
+  "{kind.description}: {counted(@count, "time")}, first at {milliseconds(@first_time)}"
 }
 
 fn counted(count: Int, noun: Str) -> Text {

@@ -3,6 +3,7 @@
 import ./driver { Nic }
 import ./journal { record }
 import ./link
+import ./mistakes
 import ./options { Options }
 import ./timeline { Actor, Timeline }
 
@@ -32,7 +33,13 @@ fn StalledConnections.stop(edit self) -> List<Int> {
 
 pub fn post(options: Options, connection: Int) {
   group = options.group_of(connection)
-  request = Nic.post_receive(connection, group) catch _ { panic("the last request has ended") }
+  if mistakes.is_due(options, :unknown_group) { submit(connection, options.groups) }
+  submit(connection, group)
+  if mistakes.is_due(options, :double_post) { submit(connection, group) }
+}
+
+fn submit(connection: Int, group: Int) {
+  request = Nic.post_receive(connection, group) catch misuse { return record(:refused(misuse)) }
   record(:requested(request, group))
   Timeline.wake_one(:request(connection))
 }

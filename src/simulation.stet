@@ -4,6 +4,7 @@ import ./consumer
 import ./device { Device }
 import ./driver { Nic }
 import ./link
+import ./mistakes { ChanceCounts, Chances }
 import ./options { Options }
 import ./requests { Stalled, StalledConnections }
 import ./timeline { Actor, Schedule, Timeline }
@@ -13,7 +14,8 @@ pub fn run(options: Options) {
   actor_count = 1 + options.consumers + options.connections
   with Nic = Device(options.layout()),
       Timeline = Schedule(actor_count),
-      Stalled = StalledConnections() {
+      Stalled = StalledConnections(),
+      Chances = ChanceCounts() {
     tasks.each_index(
       actor_count,
       number => timeline.act(number, actor => play(actor, options, number)),

@@ -2,10 +2,11 @@
 import sim { always }
 import ./completion { Completion, Ending, Loan, RequestId }
 import ./journal { Event, Journal }
+import ./misuse { Misuse }
 import ./timeline { Time }
 import ./traffic { Dice }
 
-type Holder = ring | consumer(Int)
+type Holder = ring | consumer(Int) | lost
 
 shared type Auditor {
   options: Options,
@@ -38,6 +39,11 @@ Auditor is Journal {
         expect @holders.get((loan.group, loan.id)) == :consumer(consumer)
         @bytes_processed += length
       }
+      :lost(consumer, loan) => {
+        expect @holders.get((loan.group, loan.id)) == :consumer(consumer)
+        @holders[(loan.group, loan.id)] = :lost
+      }
+      :refused(kind) => expect @options.misuse.has(kind)
       :returned(consumer, loan) =>
         expect @holders.swap_remove((loan.group, loan.id)) == :consumer(consumer)
     }
@@ -81,7 +87,8 @@ fn Auditor.check_reaped(edit self, consumer: Int, batch: [Completion]) {
 
 // Every request has had its final completion, and every completion has been dealt with.
 fn Auditor.expect_settled(self) {
-  expect @endings.size == @groups.size and @ring.is_empty() and @holders.is_empty()
+  expect @endings.size == @groups.size and @ring.is_empty()
+  expect @holders.values().all(holder => holder is :lost and @options.misuse.has(:leak))
   expect @bytes_processed == @bytes_posted.values().sum()
 }
 
@@ -161,6 +168,22 @@ test "a cancel at any time stops every connection, and loses nothing that was po
   auditor = audit(Options { ..draw.options(), cancel_at: at * 3us })
   auditor.expect_settled()
   expect auditor.finished.size == draw.connections
+}
+
+test "whatever the misuse, a connection only starves if its whole group is lost" (
+  draw: Draw,
+  misuse: List<Misuse>,
+  misuse_every: Few,
+  at: Some?,
+) {
+  chosen = Options { ..draw.options(), misuse, misuse_every, cancel_at: at.map(n => n * 3us) }
+  auditor = audit(chosen)
+  auditor.expect_settled()
+  if at is none and not misuse.has(:leak) { auditor.expect_all_received() }
+  for connection in 0..chosen.connections {
+    lost_count = auditor.holders.keys().count(key => key.0 == connection % chosen.groups)
+    expect auditor.finished.has(connection) or (at is none and lost_count == chosen.buffers)
+  }
 }
 
 const crowded = Options {
