@@ -8,16 +8,20 @@ import ./options { Options }
 import ./report { Report }
 import ./simulation
 import ./timeline { Time }
+import ./tracing
 
-shared type Observer { report: Report }
+shared type Observer { report: Report, prints_trace: Bool }
 
 Observer is Journal {
-  fn add(edit self, time: Time, event: Event) { @report.add(time, event) }
+  fn add(edit self, time: Time, event: Event) {
+    if @prints_trace { Console.print(tracing.line(time, event)) }
+    @report.add(time, event)
+  }
 }
 
 fn main() -> u8 {
   chosen = cli.read<Options>("ringsim") catch e { return cli.report(e) }
-  var observer = Observer { report: Report() }
+  var observer = Observer { report: Report(), prints_trace: chosen.trace }
   with Journal = edit observer { simulation.run(chosen) }
   observer.report.finish()
 

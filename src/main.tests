@@ -127,6 +127,29 @@ test "other misuse is reported, and changes nothing else" with scenarios {
   })
 }
 
+test "a trace shows each event, and then the same report" with scenarios {
+  arguments = "{steady} --chunks 2 --work 25us --buffers 1"
+  expected = [
+    "       0 us  request 0.1 is posted for group 0",
+    "      10 us  request 0.1 completes: buffer 0.0, length 100",
+    "      10 us  consumer 0 reaps 1",
+    "      20 us  request 0.1 completes: FINAL, out of buffers",
+    "      35 us  consumer 0 has processed buffer 0.0",
+    "      35 us  consumer 0 returns buffer 0.0",
+    "      35 us  consumer 0 reaps 1",
+    "      35 us  request 0.2 is posted for group 0",
+    "      35 us  request 0.2 completes: buffer 0.0, length 100",
+    "      35 us  request 0.2 completes: FINAL, closed",
+    "      35 us  consumer 0 reaps 2",
+    "      60 us  consumer 0 has processed buffer 0.0",
+    "      60 us  consumer 0 returns buffer 0.0",
+  ]
+  with_tool(() => {
+    report = run_command(arguments).stdout
+    expect run_command("{arguments} --trace").stdout == "{expected.join("\n")}\n{report}"
+  })
+}
+
 test "a large chunk is split, and a run may take no time" with scenarios {
   with_tool(() => {
     expect run_command("{steady} --buffer-size 40").stdout.contains("300 bytes in 9 buffers")

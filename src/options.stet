@@ -30,6 +30,7 @@ pub data Options {
   misuse_every: Positive = 100,  // it makes each at its first chance, and then at one in N
   jitter: Jitter = 50,           // how far sizes and times vary from their averages, in percent
   seed: Int = 1,                 // chooses how they vary
+  trace: Bool = false,           // print each event before the report
 }
 
 pub Options is cli.Cli { misuse as "--misuse" }

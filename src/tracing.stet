@@ -1,0 +1,33 @@
+// One line of --trace for each event.
+import ./completion { Completion, Loan, RequestId }
+import ./journal { Event }
+import ./timeline { Time }
+
+pub fn line(time: Time, event: Event) -> Text { "{"{time}".pad_start(8)} us  {describe(event)}" }
+
+fn describe(event: Event) -> Text {
+  match event {
+    :requested(request, group) => "{request_name(request)} is posted for group {group}"
+    :gave_up(connection) => "connection {connection} is canceled while stalled"
+    :posted(completion) => describe_completion(completion)
+    :found_ring_full(connection) => "connection {connection} waits for a slot in the ring"
+    :reaped(consumer, batch) => "consumer {consumer} reaps {batch.size}"
+    :processed(consumer, loan, _) => "consumer {consumer} has processed {buffer_name(loan)}"
+    :returned(consumer, loan) => "consumer {consumer} returns {buffer_name(loan)}"
+    :lost(consumer, loan) => "misuse: consumer {consumer} lost {buffer_name(loan)}"
+    :refused(misuse) => "misuse: the program {misuse.description}"
+  }
+}
+
+fn describe_completion(completion: Completion) -> Text {
+  detail = match completion.outcome {
+    :data(loan, _, length) => "{buffer_name(loan)}, length {length}"
+    :final(ending) => "FINAL, {ending.description}"
+  }
+
+  "{request_name(completion.request)} completes: {detail}"
+}
+
+fn request_name(request: RequestId) -> Text { "request {request.connection}.{request.number}" }
+
+fn buffer_name(loan: Loan) -> Text { "buffer {loan.group}.{loan.id}" }
