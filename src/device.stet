@@ -5,7 +5,7 @@ import ./completion { Completion, Ending, Loan, RequestId }
 import ./misuse { Misuse }
 import ./ring { Capacity, Ring }
 
-pub type Positive = Int where it >= 1, "has to be at least 1"
+pub type Positive = Int where 1 <= it < 1 << 32, "has to be at least 1, and fit in 32 bits"
 
 pub data Layout {
   connections: Positive,

@@ -163,6 +163,8 @@ test "a value out of range is refused, by its option's name" with scenarios {
     ("--ring", "65536"),
     ("--buffers", "65537"),
     ("--consumers", "0"),
+    ("--connections", "9223372036854775807"),
+    ("--batch", "9223372036854775807"),
     ("--chunk-size", "0"),
     ("--chunks", "-1"),
     ("--gap", "-1ms"),

@@ -8,18 +8,17 @@ import ./ring { Capacity }
 pub type Count = Int where it >= 0, "can't be negative"
 pub type Delay = Duration where it >= 0s, "can't be negative"
 pub type Jitter = Int where 0 <= it <= 99, "has to be from 0 to 99"
-pub type Length = Int where 1 <= it < 1 << 32, "has to be at least 1, and fit in 32 bits"
 
 // Simulates multishot receives through a completion ring, and reports throughput, stalls and
 // misuse.
 pub data Options {
   connections: Positive = 4,     // how many connections receive data
   chunks: Count = 1000,          // how many chunks arrive on each before it closes
-  chunk_size: Length = 1024,     // the average chunk, in bytes
+  chunk_size: Positive = 1024,   // the average chunk, in bytes
   gap: Delay = 50us,             // the average time between a connection's chunks
   groups: Positive = 1,          // how many buffer groups the connections are dealt among
   buffers: BufferCount = 16,     // how many buffers each group has
-  buffer_size: Length = 2048,    // the size of a buffer, in bytes
+  buffer_size: Positive = 2048,  // the size of a buffer, in bytes
   ring: Capacity = 32,           // how many slots the ring has
   ring_start: u16 = 0,           // where the ring's 16-bit head and tail begin
   consumers: Positive = 3,       // how many tasks read completions
