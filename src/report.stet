@@ -27,8 +27,9 @@ pub type Report {
   misuse: Map<Misuse, Incidents> = Map(),
   starved_count: Int = 0,
 
-  // A stall lasts from a request's running out of buffers until its connection gets another, or is
-  // canceled.
+  // A stall lasts from when data finds its group dry until it gets a buffer, or is canceled. It may
+  // span several requests, since others can reach a returned buffer first.
+  stall_count: Int = 0,
   stalled_since: Map<Int, Time> = Map(),
   total_stall: Time = 0,
   longest_stall: Time = 0,
@@ -39,10 +40,7 @@ pub fn Report.new() -> Report { Report {} }
 pub fn Report.add(edit self, time: Time, event: Event) {
   @end_time = time
   match event {
-    :requested(request, _) => {
-      @request_count += 1
-      @end_stall(request.connection)
-    }
+    :requested(_, _) => @request_count += 1
     :gave_up(connection) => {
       @given_up_count += 1
       @end_stall(connection)
@@ -78,11 +76,21 @@ fn Report.add_posted(edit self, completion: Completion) {
   @slots_in_use.add(1)
   match completion.outcome {
     :data(_, _, _) => @buffers_in_use.add(1)
-    :final(ending) => {
-      @endings.increment(ending)
-      if ending is :out_of_buffers { @stalled_since[completion.request.connection] = @end_time }
-    }
+    :final(ending) => @endings.increment(ending)
   }
+
+  connection = completion.request.connection
+  if completion.outcome is :final(:out_of_buffers) {
+    @begin_stall(connection)
+  } else {
+    @end_stall(connection)
+  }
+}
+
+fn Report.begin_stall(edit self, connection: Int) {
+  if @stalled_since.has(connection) { return }
+  @stalled_since[connection] = @end_time
+  @stall_count += 1
 }
 
 fn Report.end_stall(edit self, connection: Int) {
@@ -131,9 +139,8 @@ fn Report.requests(self) -> Text {
 }
 
 fn Report.stalls(self) -> Text {
-  count = @ended(:out_of_buffers)
-  if count == 0 { return "none" }
-  "{count.with_commas()}: {milliseconds(@total_stall)} in all, longest {milliseconds(@longest_stall)}"
+  if @stall_count == 0 { return "none" }
+  "{@stall_count.with_commas()}: {milliseconds(@total_stall)} in all, longest {milliseconds(@longest_stall)}"
 }
 
 fn Report.ring(self) -> Text {
