@@ -52,6 +52,12 @@ pub fn Group.is_dry(self) -> Bool {
 
 // Whether the loan is its buffer's current one, and the buffer is in that state.
 pub fn Group.has(self, loan: Loan, state: State) -> Bool {
+  claim result
+    == (loan.group == @number
+      and 0 <= loan.id < @buffers.size
+      and @buffers[loan.id].round == loan.round
+      and @buffers[loan.id].state == state)
+
   buffer = @buffers.get(loan.id) else return false
   loan.group == @number and buffer.round == loan.round and buffer.state == state
 }

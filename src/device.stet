@@ -92,7 +92,11 @@ pub fn Device.open_request(self, connection: Int) -> RequestId? {
 }
 
 pub fn Device.post_receive(edit self, connection: Int, group: Int) -> RequestId fails Misuse {
-  claim if succeeds { @open_request(connection) == result }
+  claim succeeds == (0 <= group < @groups.size and (old @connections)[connection].group is none)
+  claim if succeeds {
+    @connections[connection].group == group and @open_request(connection) == result
+  }
+
   claim if fails { identical(self, old self) }
 
   if not (0 <= group < @groups.size) { fail Misuse.unknown_group }
@@ -106,7 +110,17 @@ pub fn Device.post_receive(edit self, connection: Int, group: Int) -> RequestId 
 // Puts as many of the bytes as fit in one buffer. If the group is dry it takes none of them, and
 // ends the request.
 pub fn Device.deliver(edit self, connection: Int, bytes: [u8]) -> Attempt {
-  claim is_reported(old self, self, result)
+  claim is_answered(old self, self, connection, result)
+
+  // It takes a buffer from the request's own group, and only ends the request if that has none.
+  claim if result is :posted(completion) and (old @connections)[connection].group is some(group) {
+    match completion.outcome {
+      :data(loan, _, length) => (old @groups)[group].has(loan, :free)
+        and length == min(bytes.size, @buffer_size)
+        and @groups[group].buffers[loan.id].bytes == bytes[..length]
+      :final(ending) => ending is :out_of_buffers and (old @groups)[group].is_dry()
+    }
+  }
 
   request = @open_request(connection) else return :no_request
   if @ring.free_slots() == 0 { return :ring_full }
@@ -123,7 +137,8 @@ pub fn Device.deliver(edit self, connection: Int, bytes: [u8]) -> Attempt {
 }
 
 pub fn Device.close(edit self, connection: Int) -> Attempt {
-  claim is_reported(old self, self, result)
+  claim is_answered(old self, self, connection, result)
+  claim if result is :posted(completion) { completion.outcome is :final(:closed) }
 
   request = @open_request(connection) else return :no_request
   @end(request, :closed)
@@ -132,7 +147,14 @@ pub fn Device.close(edit self, connection: Int) -> Attempt {
 // It's no mistake to cancel a request that has ended, since its final completion may not have been
 // reaped yet.
 pub fn Device.cancel(edit self, request: RequestId) -> Attempt {
-  claim is_reported(old self, self, result)
+  claim if (old @connections).get(request.connection) is some(state)
+      and state.request_count == request.number {
+    is_answered(old self, self, request.connection, result)
+  } else {
+    result is :no_request and identical(self, old self)
+  }
+
+  claim if result is :posted(completion) { completion.outcome is :final(:canceled) }
 
   if @open_request(request.connection) != request { return :no_request }
   @end(request, :canceled)
@@ -148,15 +170,29 @@ fn Device.end(edit self, request: RequestId, ending: Ending) -> Attempt {
   :posted(completion)
 }
 
-spec fn is_reported(before: Device, after: Device, attempt: Attempt) -> Bool {
+// An open request always gets its completion if the ring has room, and stays open unless that's
+// final.
+spec fn is_answered(before: Device, after: Device, connection: Int, attempt: Attempt) -> Bool {
+  state = before.connections.get(connection) else return false
+  is_open = state.group is not none
+  is_full = before.ring.posted.size - before.ring.reaped.size == before.ring.capacity
   match attempt {
-    :posted(completion) => after.ring.posted == before.ring.posted + [completion]
-    :no_request | :ring_full => identical(after, before)
+    :no_request => not is_open and identical(after, before)
+    :ring_full => is_open and is_full and identical(after, before)
+    :posted(completion) => is_open
+      and completion.request == RequestId { connection, number: state.request_count }
+      and after.ring.posted == before.ring.posted + [completion]
+      and has_ended(after.connections, completion.request) == (completion.outcome is :final(_))
   }
 }
 
 // The caller has to pass each of the batch's loans to `mark_taken`.
-pub fn Device.advance_head(edit self, limit: Size) -> List<Completion> { @ring.reap(limit) }
+pub fn Device.advance_head(edit self, limit: Size) -> List<Completion> {
+  claim result.size == min(limit, old @ring.posted.size - old @ring.reaped.size)
+  claim @ring.reaped == old @ring.reaped + result and @ring.posted == old @ring.posted
+
+  @ring.reap(limit)
+}
 
 pub fn Device.mark_taken(edit self, loan: Loan) { @groups[loan.group].mark_taken(loan) }
 
