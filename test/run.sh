@@ -31,3 +31,19 @@ expect_exit 0 --buffers 4
 cmp first out
 expect_exit 0 --buffers 4 --seed 2
 if cmp -s first out; then echo "the seed made no difference"; exit 1; fi
+
+expect_exit 1 --misuse leak --misuse-every 1
+expect_text 'lost a buffer: 16 times'
+expect_text '4 starved'
+
+# The largest ring and group, both filled, with counters that wrap six times.
+expect_exit 0 --ring 32768 --ring-start 65535 --buffers 65536 --batch 32768 \
+  --chunks 100000 --gap 0s --jitter 0
+expect_text '409,600,000 bytes in 400,000 buffers'
+expect_text 'at most 65,536 in use'
+expect_text 'at most 32,768 slots in use'
+
+# Many tasks, which compete for one slot and a few buffers.
+expect_exit 0 --connections 20000 --consumers 1000 --chunks 5 --ring 1 --groups 3 --jitter 0
+expect_text '102,400,000 bytes in 100,000 buffers'
+expect_text '20,000 closed, 0 canceled'
