@@ -41,7 +41,7 @@ pub type Device {
     every earlier in 0..later { has_no_clash(@ring.posted[earlier], @ring.posted[later]) }
   }
 
-  // These are why.
+  // These facts let each method prove the two rules above.
   claim every completion in @ring.posted {
     if completion.outcome is :final(_) { has_ended(@connections, completion.request) }
   }

@@ -27,12 +27,6 @@ fn slot_of(counter: u16, capacity: Capacity) -> Int {
 // The counter that's `distance` places after `head`.
 spec fn counter_after(head: u16, distance: Int) -> u16 { head +% u16.wrap(distance) }
 
-proof fn slots_differ(head: u16, a: u16, b: u16, capacity: Capacity) {
-  require a < b < capacity
-
-  claim slot_of(head +% a, capacity) != slot_of(head +% b, capacity)
-}
-
 pub type Ring {
   pub readonly capacity: Capacity,
   pub readonly head: u16,
@@ -73,11 +67,10 @@ pub fn Ring.post(edit self, completion: Completion) {
 
   claim @posted == old @posted + [completion] and @reaped == old @reaped
 
+  // The tail's slot isn't that of any completion that's waiting.
   proof {
     prove every i in 0..Int(@tail -% @head) {
       slot_of(counter_after(@head, i), @capacity) != slot_of(@tail, @capacity)
-    } by {
-      slots_differ(@head, u16(i), @tail -% @head, @capacity)
     }
   }
 
