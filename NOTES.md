@@ -14,3 +14,14 @@
 5. The ring's free slots never come to more than its capacity, even when the counters wrap.
 6. Consumers get the bytes that were sent, with none missing, repeated or changed, unless the run reports why it stopped early.
 7. The same options always give the same report.
+
+## Other rules
+- A connection has one open request at most. Connection `c` uses group `c` modulo the number of groups.
+- A connection's queue has no limit, and its chunks arrive on schedule however far behind the consumers are. It closes once its last byte has a buffer.
+- The buffer that was returned last is used first.
+- Only processing a buffer takes time, which doesn't depend on its length. A consumer returns each buffer as soon as it has processed it.
+- After a consumer reads an "out of buffers" completion, its connection joins a line for that group. The first in line gets a new request then, if a buffer is free, and at each return.
+- A stall includes any wait for a ring slot along the way. It also ends at a cancel, or at the end of the run.
+- A cancel leaves completions that are already in the ring to be processed. Canceling a request that has ended isn't misuse.
+- Misuse is refused and changes nothing, apart from a leak, whose buffer is never used again. A connection whose whole group is lost is reported as starved, and the run still ends.
+- A run's time is that of its last event.
