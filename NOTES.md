@@ -1,10 +1,7 @@
 # Notes
 
 ## Open questions about the spec
-- **What happens when the ring is full?** The spec gives three ways for a request to end, and this isn't one of them. So nothing is dropped and nothing ends: data, a close or a cancel waits for a free slot. (Linux's io_uring ends the request instead.)
-- **Can a final completion carry data?** Here it never does. It only says why the request ended.
-- **When has a group "run dry"?** Here, when data arrives and finds no free buffer, and not as soon as the last one is taken. That data stays on the connection for the next request.
-- **What if a chunk is larger than a buffer?** Here it's split over several buffers, with a completion for each.
+None.
 
 ## Rules that must always hold
 1. After a completion marked final, its request produces nothing more.
@@ -16,6 +13,10 @@
 7. The same options always give the same report.
 
 ## Other rules
+- A full ring makes a completion wait for a slot, and ends no request.
+- A final completion carries no data. It only says why the request ended.
+- A group is dry when data arrives and finds no free buffer, and not as soon as the last one is taken. That data stays on the connection for the next request.
+- A chunk that's larger than a buffer is split over several, with a completion for each.
 - A connection has one open request at most. Connection `c` uses group `c` modulo the number of groups.
 - A connection's queue has no limit, and its chunks arrive on schedule however far behind the consumers are. It closes once its last byte has a buffer.
 - The buffer that was returned last is used first.
