@@ -5,6 +5,8 @@ fn with_tool(scene: fn()) { scenarios.run(main, autostart: false, scene) }
 
 const steady = "--jitter 0 --connections 1 --consumers 1 --chunks 3 --chunk-size 100 --gap 10us"
 
+const exact = "--jitter 0 --consumers 1"
+
 fn printed(report: Str, exit_code: Int = 0) -> CommandResult {
   CommandResult { exit_code, stdout: "{report}\n" }
 }
@@ -77,6 +79,98 @@ test "a cancel ends the request, and what was posted is still processed" with sc
       misuse       none
       """)
   )
+}
+
+test "a cancel stops every request at once, however crowded the ring is" with scenarios {
+  arguments = "--connections 200 --chunks 100 --gap 1ms --buffers 256 --cancel-at 10500us"
+  report = """
+    time         11.560 ms, simulated
+    received     360,448 bytes in 352 buffers
+    throughput   31.18 MB/s, 30,449 buffers/s
+    connections  0 closed, 200 canceled
+    requests     200: 0 closed, 0 out of buffers, 200 canceled
+    stalls       none
+    buffers      at most 40 in use
+    ring         at most 32 slots in use, 425 waits for a slot
+    misuse       none
+    """
+  with_tool(() => expect run_command("{exact} {arguments}") == printed(report))
+}
+
+// Three connections wait for a slot at 10, and one of them gets it. All four cancels wait too.
+test "data that's waiting for a slot at the cancel is never delivered" with scenarios {
+  arguments =
+    "--connections 4 --chunks 2 --gap 10us --ring 1 --batch 1 --work 100us --cancel-at 15us"
+  report = """
+    time         0.210 ms, simulated
+    received     2,048 bytes in 2 buffers
+    throughput   9.75 MB/s, 9,523 buffers/s
+    connections  0 closed, 4 canceled
+    requests     4: 0 closed, 0 out of buffers, 4 canceled
+    stalls       none
+    buffers      at most 2 in use
+    ring         at most 1 slot in use, 7 waits for a slot
+    misuse       none
+    """
+  with_tool(() => expect run_command("{exact} {arguments}") == printed(report))
+}
+
+// The second chunk fills the ring from 20 to 110.
+test "a connection whose close is waiting for a slot counts as canceled alone" with scenarios {
+  arguments = "--connections 1 --chunks 2 --gap 10us --ring 1 --work 100us --cancel-at 25us"
+  report = """
+    time         0.210 ms, simulated
+    received     2,048 bytes in 2 buffers
+    throughput   9.75 MB/s, 9,523 buffers/s
+    connections  0 closed, 1 canceled
+    requests     1: 0 closed, 0 out of buffers, 1 canceled
+    stalls       none
+    buffers      at most 2 in use
+    ring         at most 1 slot in use, 2 waits for a slot
+    misuse       none
+    """
+  with_tool(() => expect run_command("{exact} {arguments}") == printed(report))
+}
+
+// Each chunk needs three buffers, and each connection has had two by the cancel.
+test "the rest of a split chunk is never delivered after a cancel" with scenarios {
+  arguments =
+    "--connections 2 --chunks 3 --chunk-size 5000 --gap 10us --ring 2 --work 100us --cancel-at 50us"
+  report = """
+    time         0.410 ms, simulated
+    received     8,192 bytes in 4 buffers
+    throughput   19.98 MB/s, 9,756 buffers/s
+    connections  0 closed, 2 canceled
+    requests     2: 0 closed, 0 out of buffers, 2 canceled
+    stalls       none
+    buffers      at most 4 in use
+    ring         at most 2 slots in use, 3 waits for a slot
+    misuse       none
+    """
+  with_tool(() => expect run_command("{exact} {arguments}") == printed(report))
+}
+
+test "a chunk that arrives at the very time of the cancel is never delivered" with scenarios {
+  arguments = "--connections 2 --chunks 5 --gap 10us --work 2us --cancel-at 30us"
+  report = """
+    time         0.030 ms, simulated
+    received     4,096 bytes in 4 buffers
+    throughput   136.53 MB/s, 133,333 buffers/s
+    connections  0 closed, 2 canceled
+    requests     2: 0 closed, 0 out of buffers, 2 canceled
+    stalls       none
+    buffers      at most 2 in use
+    ring         at most 2 slots in use, 0 waits for a slot
+    misuse       none
+    """
+  with_tool(() => expect run_command("{exact} {arguments}") == printed(report))
+}
+
+test "a close at the very time of the cancel is canceled" with scenarios {
+  with_tool(() => {
+    report = run_command("--chunks 0 --cancel-at 0s").stdout
+    expect report.contains("0 closed, 4 canceled\nrequests     4: 0 closed, 0 out of buffers")
+  })
 }
 
 // The second consumer sees the stall at 20, and the buffer isn't back until 35.
