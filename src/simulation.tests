@@ -23,8 +23,17 @@ shared type Auditor {
 
 Auditor is Journal {
   fn add(edit self, time: Time, event: Event) {
-    if @events.last() is some((previous, _)) { expect previous <= time }
+    if @events.last() is some((previous, _)) {
+      expect previous <= time
+
+      // Time only passes with a canceled request unanswered if there's no room for its completion.
+      if previous < time and @is_canceled_by(previous) and @first_unanswered() is not none {
+        expect @ring.size == @options.ring
+      }
+    }
+
     @events.push((time, event))
+    @check_cancel(time, event)
     match event {
       :requested(request, group) => {
         if @options.cancel_at is some(limit) { expect time <= limit.micros() }
@@ -47,6 +56,30 @@ Auditor is Journal {
       :returned(consumer, loan) =>
         expect @holders.swap_remove((loan.group, loan.id)) == :consumer(consumer)
     }
+  }
+}
+
+fn Auditor.is_canceled_by(self, time: Time) -> Bool {
+  @options.cancel_at is some(delay) and delay.micros() <= time
+}
+
+// Of the requests that have no final completion yet, the one on the lowest connection.
+fn Auditor.first_unanswered(self) -> RequestId? {
+  @groups.keys().filter(request => not @endings.has(request)).min_by(request => request.connection)
+}
+
+// From the cancel time on, all that's posted or waits for a slot is each request's "canceled", in
+// order of connection. None comes before that time.
+fn Auditor.check_cancel(self, time: Time, event: Event) {
+  is_canceled = @is_canceled_by(time)
+  if event is :posted(completion) {
+    expect (completion.outcome is :final(:canceled)) == is_canceled
+    if is_canceled { expect @first_unanswered() == completion.request }
+  }
+
+  if is_canceled and event is :found_ring_full(connection) {
+    expect @first_unanswered()?.connection == connection
+    expect @events.count(((at, other)) => other == event and @is_canceled_by(at)) == 1
   }
 }
 
