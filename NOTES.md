@@ -4,13 +4,14 @@
 None.
 
 ## Rules that must always hold
-1. After a completion marked final, its request produces nothing more.
+1. After a completion marked final, its request produces nothing more. Every request gets exactly one.
 2. A buffer id is held by at most one completion at a time.
 3. A buffer goes back to its group only after its consumer returns it, and every buffer that a consumer takes is returned or reported lost.
 4. Reaping returns completions in the order they were posted, each exactly once.
 5. The ring's free slots never come to more than its capacity, even when the counters wrap.
 6. Consumers get the bytes that were sent, with none missing, repeated or changed, unless the run reports why it stopped early.
 7. The same options always give the same report.
+8. From the cancel time on, no request posts anything but its final "canceled".
 
 ## Other rules
 - A full ring makes a completion wait for a slot, and ends no request.
@@ -23,6 +24,8 @@ None.
 - Only processing a buffer takes time, which doesn't depend on its length. A consumer returns each buffer as soon as it has processed it.
 - After a consumer reads an "out of buffers" completion, its connection joins a line for that group. The first in line gets a new request then, if a buffer is free, and at each return.
 - A stall includes any wait for a ring slot along the way. It also ends at a cancel, or at the end of the run.
+- A cancel stops every open request at once, however full the ring is. Data that has no buffer by then is never delivered, even if it arrives at that very time. A connection whose "closed" hasn't been posted by then counts as canceled alone.
+- The "canceled" completions are posted in order of connection number, each as soon as there's room. One that finds the ring full at its turn counts as one wait for a slot. Waits that began before the cancel still count.
 - A cancel leaves completions that are already in the ring to be processed. Canceling a request that has ended isn't misuse.
 - Misuse is refused and changes nothing, apart from a leak, whose buffer is never used again. A connection whose whole group is lost is reported as starved, and the run still ends.
 - A run's time is that of its last event.

@@ -16,11 +16,13 @@ pub data Layout {
   ring_start: u16 = 0,
 }
 
-data Connection {
-  request_count: Int = 0,
-  group: Int? = none,  // The group that the latest request named, for as long as it's open.
-  bytes_received: Int = 0,
-}
+// How a connection's latest request stands.
+type Status =
+  | open(group: Int)
+  | canceled  // Its final completion has yet to be posted.
+  | idle      // It has posted its final completion, or there has been no request.
+
+data Connection { request_count: Int = 0, status: Status = :idle, bytes_received: Int = 0 }
 
 // The result of an operation that posts a completion. If it doesn't, it changes nothing.
 pub type Attempt = posted(Completion) | no_request | ring_full
@@ -50,6 +52,26 @@ pub type Device {
   }
   claim every number, group in @groups { group.number == number }
 
+  // A canceled request stays canceled, and posts nothing but its final "canceled".
+  claim every method {
+    every connection, state in old @connections {
+      if state.status is :canceled { honors_cancel(old self, self, connection) }
+    }
+  }
+
+spec fn honors_cancel(before: Device, after: Device, connection: Int) -> Bool {
+  state = before.connections.get(connection) else return false
+  request = RequestId { connection, number: state.request_count }
+  is_still_waiting = after.connections.get(connection) == state
+    and every i in before.ring.posted.size..after.ring.posted.size {
+      after.ring.posted[i].request.connection != connection
+    }
+
+  is_still_waiting
+    or after.ring.posted
+      == before.ring.posted + [Completion { request, outcome: :final(:canceled) }]
+}
+
 spec fn may_follow(earlier: Completion, later: Completion) -> Bool {
   earlier.outcome is not :final(_) or earlier.request != later.request
 }
@@ -63,7 +85,7 @@ spec fn has_no_clash(earlier: Completion, later: Completion) -> Bool {
 spec fn has_ended(connections: [Connection], request: RequestId) -> Bool {
   state = connections.get(request.connection) else return false
   request.number < state.request_count
-    or (request.number == state.request_count and state.group is none)
+    or (request.number == state.request_count and state.status is :idle)
 }
 
 spec fn has_begun(groups: [Group], loan: Loan) -> Bool {
@@ -85,35 +107,45 @@ pub fn Device.free_slots(self) -> Int { @ring.free_slots() }
 
 pub fn Device.is_dry(self, group: Int) -> Bool { @groups[group].is_dry() }
 
-// The connection's request, unless that has posted its final completion.
+// The connection's request, unless that's canceled or has posted its final completion.
 pub fn Device.open_request(self, connection: Int) -> RequestId? {
   state = @connections[connection]
-  if state.group is none { none } else { RequestId { connection, number: state.request_count } }
+  if state.status is :open(_) {
+    RequestId { connection, number: state.request_count }
+  } else {
+    none
+  }
 }
 
 pub fn Device.post_receive(edit self, connection: Int, group: Int) -> RequestId fails Misuse {
-  claim succeeds == (0 <= group < @groups.size and (old @connections)[connection].group is none)
+  claim succeeds == (0 <= group < @groups.size and (old @connections)[connection].status is :idle)
   claim if succeeds {
-    @connections[connection].group == group and @open_request(connection) == result
+    @connections[connection].status == :open(group) and @open_request(connection) == result
   }
 
   claim if fails { identical(self, old self) }
 
   if not (0 <= group < @groups.size) { fail Misuse.unknown_group }
   edit state = @connections[connection]
-  if state.group is not none { fail Misuse.double_post }
+  if state.status is not :idle { fail Misuse.double_post }
   state.request_count += 1
-  state.group = group
+  state.status = :open(group)
   RequestId { connection, number: state.request_count }
 }
 
 // Puts as many of the bytes as fit in one buffer. If the group is dry it takes none of them, and
 // ends the request.
 pub fn Device.deliver(edit self, connection: Int, bytes: [u8]) -> Attempt {
-  claim is_answered(old self, self, connection, result)
+  claim is_answered(
+    old self,
+    self,
+    connection,
+    result,
+    is_due: (old @connections)[connection].status is :open(_),
+  )
 
   // It takes a buffer from the request's own group, and only ends the request if that has none.
-  claim if result is :posted(completion) and (old @connections)[connection].group is some(group) {
+  claim if result is :posted(completion) and (old @connections)[connection].status is :open(group) {
     match completion.outcome {
       :data(loan, _, length) => (old @groups)[group].has(loan, :free)
         and length == min(bytes.size, @buffer_size)
@@ -125,7 +157,7 @@ pub fn Device.deliver(edit self, connection: Int, bytes: [u8]) -> Attempt {
   request = @open_request(connection) else return :no_request
   if @ring.free_slots() == 0 { return :ring_full }
 
-  group = @connections[connection].group else panic("an open request has a group")
+  :open(group) = @connections[connection].status else panic("an open request has a group")
   piece = bytes.first_items(@buffer_size)
   loan = @groups[group].fill(piece) else return @end(request, :out_of_buffers)
   offset = @connections[connection].bytes_received
@@ -137,52 +169,86 @@ pub fn Device.deliver(edit self, connection: Int, bytes: [u8]) -> Attempt {
 }
 
 pub fn Device.close(edit self, connection: Int) -> Attempt {
-  claim is_answered(old self, self, connection, result)
+  claim is_answered(
+    old self,
+    self,
+    connection,
+    result,
+    is_due: (old @connections)[connection].status is :open(_),
+  )
   claim if result is :posted(completion) { completion.outcome is :final(:closed) }
 
   request = @open_request(connection) else return :no_request
   @end(request, :closed)
 }
 
-// It's no mistake to cancel a request that has ended, since its final completion may not have been
-// reaped yet.
-pub fn Device.cancel(edit self, request: RequestId) -> Attempt {
+// Stops the request at once, however full the ring is. `post_canceled` then ends it. It's no
+// mistake to cancel a request that has ended, since its final completion may not have been reaped
+// yet.
+pub fn Device.cancel(edit self, request: RequestId) {
   claim if (old @connections).get(request.connection) is some(state)
-      and state.request_count == request.number {
-    is_answered(old self, self, request.connection, result)
+      and state.request_count == request.number
+      and state.status is :open(_) {
+    @connections[request.connection].status is :canceled
   } else {
-    result is :no_request and identical(self, old self)
+    identical(self, old self)
   }
 
+  claim identical(self, Device { ..old self, connections: @connections })
+  claim every connection, state in old @connections {
+    if connection != request.connection { @connections[connection] == state }
+  }
+
+  if @open_request(request.connection) != request { return }
+  @connections[request.connection].status = :canceled
+}
+
+pub fn Device.post_canceled(edit self, connection: Int) -> Attempt {
+  claim is_answered(
+    old self,
+    self,
+    connection,
+    result,
+    is_due: (old @connections)[connection].status is :canceled,
+  )
   claim if result is :posted(completion) { completion.outcome is :final(:canceled) }
 
-  if @open_request(request.connection) != request { return :no_request }
-  @end(request, :canceled)
+  state = @connections[connection]
+  if state.status is not :canceled { return :no_request }
+  @end(RequestId { connection, number: state.request_count }, :canceled)
 }
 
 fn Device.end(edit self, request: RequestId, ending: Ending) -> Attempt {
-  require @open_request(request.connection) == request
+  require @connections[request.connection].request_count == request.number
+  require @connections[request.connection].status is not :idle
+  require (@connections[request.connection].status is :canceled) == (ending is :canceled)
 
   if @ring.free_slots() == 0 { return :ring_full }
-  @connections[request.connection].group = none
+  @connections[request.connection].status = :idle
   completion = Completion { request, outcome: :final(ending) }
   @ring.post(completion)
   :posted(completion)
 }
 
-// An open request always gets its completion if the ring has room, and stays open unless that's
+// A request that's due a completion always gets it if the ring has room, and only ends if that's
 // final.
-spec fn is_answered(before: Device, after: Device, connection: Int, attempt: Attempt) -> Bool {
+spec fn is_answered(
+  before: Device,
+  after: Device,
+  connection: Int,
+  attempt: Attempt,
+  is_due: Bool,
+) -> Bool {
   state = before.connections.get(connection) else return false
-  is_open = state.group is not none
   is_full = before.ring.posted.size - before.ring.reaped.size == before.ring.capacity
   match attempt {
-    :no_request => not is_open and identical(after, before)
-    :ring_full => is_open and is_full and identical(after, before)
-    :posted(completion) => is_open
+    :no_request => not is_due and identical(after, before)
+    :ring_full => is_due and is_full and identical(after, before)
+    :posted(completion) => is_due
       and completion.request == RequestId { connection, number: state.request_count }
       and after.ring.posted == before.ring.posted + [completion]
       and has_ended(after.connections, completion.request) == (completion.outcome is :final(_))
+      and (completion.outcome is :final(_) or after.connections[connection].status == state.status)
   }
 }
 

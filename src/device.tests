@@ -27,7 +27,8 @@ test "one request yields a completion for each chunk, until its connection close
   expect device.close(0) is :posted(last) and last.request == request
   expect device.deliver(0, "gh") is :no_request
   expect device.close(0) is :no_request
-  expect device.cancel(request) is :no_request
+  device.cancel(request)
+  expect device.post_canceled(0) is :no_request
 
   expect device.reap_all()
     == [:data(loan(0, group: 1), 0, 2), :data(loan(1, group: 1), 2, 4), :final(:closed)]
@@ -63,21 +64,39 @@ test "connections that name one group share its buffers" {
 test "a cancel ends its own request, and not a later one" {
   var device = small_device()
   first = device.post_receive(0, 0)
-  _ = device.cancel(first)
+  device.cancel(first)
+  _ = device.post_canceled(0)
   second = device.post_receive(0, 0)
-  expect device.cancel(first) is :no_request
+  device.cancel(first)
+  expect device.post_canceled(0) is :no_request
   expect device.open_request(0) == second
   expect device.reap_all() == [:final(:canceled)]
 }
 
-test "a full ring holds up data, a close and a cancel, and ends nothing" {
+test "a full ring holds up data and a close, and ends nothing" {
   var device = small_device(buffers: each(1, 2), slots: 1)
   request = device.post_receive(0, 0)
   _ = device.deliver(0, "a")
   expect device.deliver(0, "b") is :ring_full
   expect device.close(0) is :ring_full
-  expect device.cancel(request) is :ring_full
   expect device.reap_all().size == 1 and device.open_request(0) == request
+}
+
+test "a full ring holds up a cancel's completion, but the request stops at once" {
+  var device = small_device(buffers: each(1, 2), slots: 1)
+  request = device.post_receive(0, 0)
+  _ = device.deliver(0, "a")
+  device.cancel(request)
+  expect device.post_canceled(0) is :ring_full
+  expect device.deliver(0, "b") is :no_request
+  expect device.reap_all().size == 1
+
+  expect device.deliver(0, "b") is :no_request
+  expect device.close(0) is :no_request
+  expect device.post_receive(0, 0) fails :double_post
+  expect device.post_canceled(0) is :posted(last) and last.request == request
+  expect device.post_canceled(0) is :no_request
+  expect device.reap_all() == [:final(:canceled)]
 }
 
 test "a request has to name a group, and a connection that has no other" {

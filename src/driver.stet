@@ -5,6 +5,7 @@ import ./device { Device }
 pub shared port Nic = Device {
   post_receive,
   cancel,
+  post_canceled,
   open_request,
   deliver,
   close,

@@ -14,13 +14,21 @@ const layout = Layout {
   ring_start: 65_534,
 }
 
-type Operation = post(Int) | deliver(Int) | cancel(RequestId) | reap(Size) | give_back(Loan)
+type Operation =
+  | post(Int)
+  | deliver(Int)
+  | cancel(RequestId)
+  | post_canceled(Int)
+  | reap(Size)
+  | give_back(Loan)
+
 type Answer = accepted | refused | attempt(Attempt) | batch(List<Completion>)
 
 // The interface, one operation at a time, on plain lists.
 data Model {
   ring: List<Completion> = [],
   is_open: [Bool; 2] = [false, false],
+  is_canceled: [Bool; 2] = [false, false],
   request_counts: [Int; 2] = [0, 0],
   offsets: [Int; 2] = [0, 0],
   free: List<Loan> = List.filled_by(3, i => Loan { group: 0, id: 2 - i, round: 0 }),
@@ -30,6 +38,7 @@ data Model {
 // Posts the ending, or else four bytes of data.
 fn Model.complete(edit self, connection: Int, ending: Ending?) -> Attempt {
   if not @is_open[connection] { return :no_request }
+  if @is_canceled[connection] != (ending == :canceled) { return :no_request }
   if @ring.size == 2 { return :ring_full }
 
   var outcome = Outcome.final(ending else :out_of_buffers)
@@ -50,14 +59,19 @@ fn Model.apply(edit self, operation: Operation) -> Answer {
     :post(connection) => {
       if @is_open[connection] { return :refused }
       @is_open[connection] = true
+      @is_canceled[connection] = false
       @request_counts[connection] += 1
       :accepted
     }
     :deliver(connection) => :attempt(@complete(connection, none))
     :cancel(request) => {
-      if request.number != @request_counts[request.connection] { return :attempt(:no_request) }
-      :attempt(@complete(request.connection, :canceled))
+      if request.number == @request_counts[request.connection] {
+        @is_canceled[request.connection] = true
+      }
+
+      :accepted
     }
+    :post_canceled(connection) => :attempt(@complete(connection, :canceled))
     :reap(limit) => {
       rest = @ring.split_off(min(limit, @ring.size))
       oldest = replace(edit @ring, rest)
@@ -124,7 +138,8 @@ fn perform(operation: Operation) -> Answer {
     :post(connection) => _ = Nic.post_receive(connection, 0) catch _ { return :refused }
     :give_back(loan) => Nic.give_back(loan) catch _ { return :refused }
     :deliver(connection) => return noted(Nic.deliver(connection, "data"))
-    :cancel(request) => return noted(Nic.cancel(request))
+    :cancel(request) => Nic.cancel(request)
+    :post_canceled(connection) => return noted(Nic.post_canceled(connection))
     :reap(limit) => return :batch(without_leases(reap(limit)))
   }
 
@@ -144,6 +159,8 @@ fn produce(connection: Int) -> List<Call<Operation, Answer>> {
     send,
     send,
     :cancel(first),
+    send,
+    :post_canceled(connection),
     send,
     :post(connection),
     send,

@@ -24,6 +24,8 @@ pub fn run(actor: Actor, options: Options, connection: Int) {
     }
   }
 
+  // Without a chunk it hasn't slept yet, and a cancel at time 0 has to go first.
+  if options.chunks == 0 { actor.sleep_until(0) }
   _ = post_when_room(actor, connection, () => Nic.close(connection))
 }
 
@@ -32,7 +34,7 @@ fn wait_for_request(actor: Actor, connection: Int) -> Bool {
   Nic.open_request(connection) is not none or actor.wait_for(:request(connection))
 }
 
-// Repeats the attempt until the ring has room for it. Returns none if its request has ended.
+// Repeats the attempt until the ring has room for it. Returns none if it has no request to act on.
 pub fn post_when_room(actor: Actor, connection: Int, attempt: fn() -> Attempt) -> Completion? {
   var outcome = attempt()
   if outcome is :ring_full { record(:found_ring_full(connection)) }

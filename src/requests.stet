@@ -58,11 +58,14 @@ pub fn resume_one(options: Options, group: Int) {
   if not Nic.is_dry(group) and Stalled.pop(group) is some(connection) { post(options, connection) }
 }
 
-// A cancel needs a slot for its final completion. Until it gets one, its request may deliver more.
+// Every request is canceled before any waits for a slot, since other actors run during that wait.
 pub fn cancel_all(actor: Actor, options: Options) {
   for connection in Stalled.stop() { record(:gave_up(connection)) }
   for connection in 0..options.connections {
-    request = Nic.open_request(connection) else continue
-    _ = link.post_when_room(actor, connection, () => Nic.cancel(request))
+    if Nic.open_request(connection) is some(request) { Nic.cancel(request) }
+  }
+
+  for connection in 0..options.connections {
+    _ = link.post_when_room(actor, connection, () => Nic.post_canceled(connection))
   }
 }
