@@ -182,6 +182,50 @@ test "a connection that's stalled at the cancel gets no new request" with scenar
   })
 }
 
+// The stall begins at 20, and the consumer is busy until 110.
+test "a stall ends at the cancel, though its final completion is read later" with scenarios {
+  arguments =
+    "--connections 1 --chunks 3 --gap 10us --buffers 1 --work 100us --cancel-at 25us --trace"
+  report = """
+           0 us  request 0.1 is posted for group 0
+          10 us  request 0.1 completes: buffer 0.0, length 1024
+          10 us  consumer 0 reaps 1
+          20 us  request 0.1 completes: FINAL, out of buffers
+          25 us  connection 0 is canceled while stalled
+         110 us  consumer 0 has processed buffer 0.0
+         110 us  consumer 0 returns buffer 0.0
+         110 us  consumer 0 reaps 1
+    time         0.110 ms, simulated
+    received     1,024 bytes in 1 buffer
+    throughput   9.31 MB/s, 9,090 buffers/s
+    connections  0 closed, 1 canceled
+    requests     1: 0 closed, 1 out of buffers, 0 canceled
+    stalls       1: 0.005 ms in all, longest 0.005 ms
+    buffers      at most 1 in use
+    ring         at most 1 slot in use, 0 waits for a slot
+    misuse       none
+    """
+  with_tool(() => expect run_command("{exact} {arguments}") == printed(report))
+}
+
+// Connection 1 stalls at 10, and at 115 its second request is waiting for a slot. Connection 0
+// stalls at 110.
+test "a stall ends at the cancel, though its final completion is posted later" with scenarios {
+  arguments = "--connections 2 --chunks 3 --gap 10us --buffers 1 --ring 1 --batch 1 --work 100us --cancel-at 115us"
+  report = """
+    time         0.210 ms, simulated
+    received     2,048 bytes in 2 buffers
+    throughput   9.75 MB/s, 9,523 buffers/s
+    connections  0 closed, 2 canceled
+    requests     3: 0 closed, 2 out of buffers, 1 canceled
+    stalls       2: 0.110 ms in all, longest 0.105 ms
+    buffers      at most 1 in use
+    ring         at most 1 slot in use, 4 waits for a slot
+    misuse       none
+    """
+  with_tool(() => expect run_command("{exact} {arguments}") == printed(report))
+}
+
 test "a cancel after the end changes nothing" with scenarios {
   with_tool(() => expect run_command("{steady} --cancel-at 1h") == run_command(steady))
 }
