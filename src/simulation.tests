@@ -3,6 +3,7 @@ import sim { always }
 import ./completion { Completion, Ending, Loan, RequestId }
 import ./journal { Event, Journal }
 import ./misuse { Misuse }
+import ./report { Report }
 import ./timeline { Time }
 import ./traffic { Dice }
 
@@ -40,7 +41,12 @@ Auditor is Journal {
         expect not @finished.has(request.connection)
         @groups[request] = group
       }
-      :gave_up(connection) => expect @finished.add(connection)
+      :gave_up(connection) => {
+        expect @options.cancel_at is some(delay) and time == delay.micros()
+        expect @groups.keys()
+          .all(request => request.connection != connection or @endings.has(request))
+        expect @finished.add(connection)
+      }
       :posted(completion) => @check_posted(completion)
       :found_ring_full(_) => expect @ring.size == @options.ring
       :reaped(consumer, batch) => @check_reaped(consumer, batch)
@@ -139,12 +145,47 @@ fn Auditor.expect_all_received(self) {
   expect @endings.values().count(ending => ending is :closed) == @options.connections
 }
 
+// How long each stall lasted: until its data got a buffer, or else until the cancel or the run's
+// end.
+fn Auditor.stalls(self) -> List<Time> {
+  var since = Map<Int, Time>(), lengths = List<Time>(), end: Time = 0
+  for (time, event) in @events {
+    end = time
+    :posted(Completion { request, outcome }) = event else continue
+    if outcome is :final(:out_of_buffers) { _ = since.get_or_insert(request.connection, time) }
+    if outcome is :data(_, _, _) and since.swap_remove(request.connection) is some(start) {
+      lengths.push(time - start)
+    }
+  }
+
+  if @options.cancel_at is some(delay) { end = delay.micros() }
+  lengths + since.values().map(start => end - start)
+}
+
+fn Auditor.expect_stalls_reported(self) {
+  var report = Report()
+  for (time, event) in @events { report.add(time, event) }
+  report.finish()
+
+  stalls = @stalls()
+  expected = if stalls.max() is some(longest) {
+    "{stalls.size}: {in_ms(stalls.sum())} in all, longest {in_ms(longest)}"
+  } else {
+    "none"
+  }
+
+  expect report.lines().first_where(line => line.starts_with("stalls")) == "stalls       {expected}"
+}
+
+fn in_ms(time: Time) -> Text { "{(F64(Int(time)) / 1000.0).to_fixed(3)} ms" }
+
 fn audit(options: Options) -> Auditor {
   var auditor = Auditor { options }
   with Journal = edit auditor {
     always(() => not Journal.has_posted_after_final, () => run(options))
   }
 
+  auditor.expect_stalls_reported()
   auditor
 }
 
