@@ -11,7 +11,7 @@ None.
 5. The ring's free slots never come to more than its capacity, even when the counters wrap.
 6. Consumers get the bytes that were sent, with none missing, repeated or changed, unless the run reports why it stopped early.
 7. The same options always give the same report.
-8. From the cancel time on, no request posts anything but its final "canceled".
+8. From the cancel time on, no request posts anything but its final "canceled", and no stall goes on.
 
 ## Other rules
 - A full ring makes a completion wait for a slot, and ends no request.
@@ -23,7 +23,8 @@ None.
 - The buffer that was returned last is used first.
 - Only processing a buffer takes time, which doesn't depend on its length. A consumer returns each buffer as soon as it has processed it.
 - After a consumer reads an "out of buffers" completion, its connection joins a line for that group. The first in line gets a new request then, if a buffer is free, and at each return.
-- A stall includes any wait for a ring slot along the way. It also ends at a cancel, or at the end of the run.
+- A stall includes any wait for a ring slot along the way. It also ends at the cancel time, even if its connection's final completion is posted or read later, or else at the end of the run.
+- A connection that's stalled with no open request at the cancel gets no further completion, and counts as canceled. Its trace line shows the cancel time.
 - A cancel stops every open request at once, however full the ring is. Data that has no buffer by then is never delivered, even if it arrives at that very time. A connection whose "closed" hasn't been posted by then counts as canceled alone.
 - The "canceled" completions are posted in order of connection number, each as soon as there's room. One that finds the ring full at its turn counts as one wait for a slot. Waits that began before the cancel still count.
 - A cancel leaves completions that are already in the ring to be processed. Canceling a request that has ended isn't misuse.

@@ -19,10 +19,10 @@ pub data Layout {
 // How a connection's latest request stands.
 type Status =
   | open(group: Int)
-  | canceled  // Its final completion has yet to be posted.
-  | idle      // It has posted its final completion, or there has been no request.
+  | canceled               // Its final completion has yet to be posted.
+  | idle(ending: Ending?)  // It has posted its final completion. It's none before any request.
 
-data Connection { request_count: Int = 0, status: Status = :idle, bytes_received: Int = 0 }
+data Connection { request_count: Int = 0, status: Status = :idle(none), bytes_received: Int = 0 }
 
 // The result of an operation that posts a completion. If it doesn't, it changes nothing.
 pub type Attempt = posted(Completion) | no_request | ring_full
@@ -85,7 +85,7 @@ spec fn has_no_clash(earlier: Completion, later: Completion) -> Bool {
 spec fn has_ended(connections: [Connection], request: RequestId) -> Bool {
   state = connections.get(request.connection) else return false
   request.number < state.request_count
-    or (request.number == state.request_count and state.status is :idle)
+    or (request.number == state.request_count and state.status is :idle(_))
 }
 
 spec fn has_begun(groups: [Group], loan: Loan) -> Bool {
@@ -117,8 +117,14 @@ pub fn Device.open_request(self, connection: Int) -> RequestId? {
   }
 }
 
+// Whether a dry group ended the connection's latest request, even if nobody has read that yet.
+pub fn Device.is_out_of_buffers(self, connection: Int) -> Bool {
+  @connections[connection].status is :idle(some(:out_of_buffers))
+}
+
 pub fn Device.post_receive(edit self, connection: Int, group: Int) -> RequestId fails Misuse {
-  claim succeeds == (0 <= group < @groups.size and (old @connections)[connection].status is :idle)
+  claim succeeds
+    == (0 <= group < @groups.size and (old @connections)[connection].status is :idle(_))
   claim if succeeds {
     @connections[connection].status == :open(group) and @open_request(connection) == result
   }
@@ -127,7 +133,7 @@ pub fn Device.post_receive(edit self, connection: Int, group: Int) -> RequestId 
 
   if not (0 <= group < @groups.size) { fail Misuse.unknown_group }
   edit state = @connections[connection]
-  if state.status is not :idle { fail Misuse.double_post }
+  if state.status is not :idle(_) { fail Misuse.double_post }
   state.request_count += 1
   state.status = :open(group)
   RequestId { connection, number: state.request_count }
@@ -220,11 +226,11 @@ pub fn Device.post_canceled(edit self, connection: Int) -> Attempt {
 
 fn Device.end(edit self, request: RequestId, ending: Ending) -> Attempt {
   require @connections[request.connection].request_count == request.number
-  require @connections[request.connection].status is not :idle
+  require @connections[request.connection].status is not :idle(_)
   require (@connections[request.connection].status is :canceled) == (ending is :canceled)
 
   if @ring.free_slots() == 0 { return :ring_full }
-  @connections[request.connection].status = :idle
+  @connections[request.connection].status = :idle(ending)
   completion = Completion { request, outcome: :final(ending) }
   @ring.post(completion)
   :posted(completion)

@@ -44,8 +44,10 @@ test "a dry group ends a request, which a returned buffer doesn't revive" {
 
   device.give_back(loan(0))
   expect device.deliver(0, "b") is :no_request
+  expect device.is_out_of_buffers(0) and not device.is_out_of_buffers(1)
 
   expect device.post_receive(0, 0) == RequestId { connection: 0, number: 2 }
+  expect not device.is_out_of_buffers(0)
   _ = device.deliver(0, "b")
   expect device.reap_all() == [:data(loan(0, round: 1), 1, 1)]
 }

@@ -7,6 +7,7 @@ pub shared port Nic = Device {
   cancel,
   post_canceled,
   open_request,
+  is_out_of_buffers,
   deliver,
   close,
   free_slots,

@@ -5,6 +5,7 @@ import ./timeline { Time, Timeline }
 
 pub type Event =
   | requested(request: RequestId, group: Int)
+  | canceled(RequestId)       // Its final completion may be posted later.
   | gave_up(connection: Int)  // It was stalled at the cancel, so it had no request to cancel.
   | posted(Completion)
   | found_ring_full(connection: Int)

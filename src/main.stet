@@ -14,7 +14,7 @@ shared type Observer { report: Report, prints_trace: Bool }
 
 Observer is Journal {
   fn add(edit self, time: Time, event: Event) {
-    if @prints_trace { Console.print(tracing.line(time, event)) }
+    if @prints_trace and tracing.line(time, event) is some(line) { Console.print(line) }
     @report.add(time, event)
   }
 }

@@ -288,6 +288,19 @@ test "a trace shows each event, and then the same report" with scenarios {
   })
 }
 
+test "a trace shows an open request's cancel by its final completion alone" with scenarios {
+  expected = [
+    "       0 us  request 0.1 is posted for group 0",
+    "       5 us  request 0.1 completes: FINAL, canceled",
+    "       5 us  consumer 0 reaps 1",
+    "time         0.005 ms, simulated",
+  ]
+  with_tool(() => {
+    stdout = run_command("{steady} --cancel-at 5us --trace").stdout
+    expect stdout.starts_with(expected.join("\n"))
+  })
+}
+
 test "a large chunk is split, and a run may take no time" with scenarios {
   with_tool(() => {
     expect run_command("{steady} --buffer-size 40").stdout.contains("300 bytes in 9 buffers")

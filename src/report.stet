@@ -41,6 +41,7 @@ pub fn Report.add(edit self, time: Time, event: Event) {
   @end_time = time
   match event {
     :requested(_, _) => @request_count += 1
+    :canceled(request) => @end_stall(request.connection)
     :gave_up(connection) => {
       @given_up_count += 1
       @end_stall(connection)

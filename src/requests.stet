@@ -13,11 +13,10 @@ pub type StalledConnections { by_group: Map<Int, Deque<Int>>, is_stopped: Bool =
 
 pub fn StalledConnections.new() -> StalledConnections { StalledConnections { by_group: Map() } }
 
-// Returns false after `stop`.
-fn StalledConnections.push(edit self, group: Int, connection: Int) -> Bool {
-  if @is_stopped { return false }
+// It does nothing after `stop`.
+fn StalledConnections.push(edit self, group: Int, connection: Int) {
+  if @is_stopped { return }
   @by_group.get_or_insert(group, Deque()).push_back(connection)
-  true
 }
 
 fn StalledConnections.pop(edit self, group: Int) -> Int? {
@@ -46,7 +45,7 @@ fn submit(connection: Int, group: Int) {
 
 pub fn stall(options: Options, connection: Int) {
   group = options.group_of(connection)
-  if not Stalled.push(group, connection) { return record(:gave_up(connection)) }
+  Stalled.push(group, connection)
 
   // Buffers may have come back while the final completion was waiting to be read.
   resume_one(options, group)
@@ -60,11 +59,17 @@ pub fn resume_one(options: Options, group: Int) {
 
 // Every request is canceled before any waits for a slot, since other actors run during that wait.
 pub fn cancel_all(actor: Actor, options: Options) {
-  for connection in Stalled.stop() { record(:gave_up(connection)) }
+  var stalled = Set.of(Stalled.stop())
   for connection in 0..options.connections {
-    if Nic.open_request(connection) is some(request) { Nic.cancel(request) }
+    if Nic.open_request(connection) is some(request) {
+      Nic.cancel(request)
+      record(:canceled(request))
+    } else if Nic.is_out_of_buffers(connection) {
+      stalled.add(connection)  // It only joins its line once a consumer has read that.
+    }
   }
 
+  for connection in stalled { record(:gave_up(connection)) }
   for connection in 0..options.connections {
     _ = link.post_when_room(actor, connection, () => Nic.post_canceled(connection))
   }

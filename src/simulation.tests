@@ -41,6 +41,10 @@ Auditor is Journal {
         expect not @finished.has(request.connection)
         @groups[request] = group
       }
+      :canceled(request) => {
+        expect @options.cancel_at is some(delay) and time == delay.micros()
+        expect @groups.has(request) and not @endings.has(request)
+      }
       :gave_up(connection) => {
         expect @options.cancel_at is some(delay) and time == delay.micros()
         expect @groups.keys()

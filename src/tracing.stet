@@ -1,13 +1,17 @@
-// One line of --trace for each event.
+// The lines of --trace.
 import ./completion { Completion, Loan, RequestId }
 import ./journal { Event }
 import ./timeline { Time }
 
-pub fn line(time: Time, event: Event) -> Text { "{"{time}".pad_start(8)} us  {describe(event)}" }
+pub fn line(time: Time, event: Event) -> Text? {
+  description = try describe(event)
+  "{"{time}".pad_start(8)} us  {description}"
+}
 
-fn describe(event: Event) -> Text {
+fn describe(event: Event) -> Text? {
   match event {
     :requested(request, group) => "{request_name(request)} is posted for group {group}"
+    :canceled(_) => none  // Its final completion has the line.
     :gave_up(connection) => "connection {connection} is canceled while stalled"
     :posted(completion) => describe_completion(completion)
     :found_ring_full(connection) => "connection {connection} waits for a slot in the ring"
