@@ -24,8 +24,8 @@ pub fn run(actor: Actor, options: Options, connection: Int) {
     }
   }
 
-  // Without a chunk it hasn't slept yet, and a cancel at time 0 has to go first.
-  if options.chunks == 0 { actor.sleep_until(0) }
+  // A cancel at time 0 has to go first, though a connection with no chunks hasn't slept yet.
+  if options.cancel_at == 0s { actor.sleep_until(0) }
   _ = post_when_room(actor, connection, () => Nic.close(connection))
 }
 
