@@ -47,3 +47,10 @@ expect_text 'at most 32,768 slots in use'
 expect_exit 0 --connections 20000 --consumers 1000 --chunks 5 --ring 1 --groups 3 --jitter 0
 expect_text '102,400,000 bytes in 100,000 buffers'
 expect_text '20,000 closed, 0 canceled'
+
+# The same crowd is canceled at once, when nearly all of it is waiting for that slot. The consumers
+# have each taken one buffer at 50 us, and one more is in the ring.
+expect_exit 0 --connections 20000 --consumers 1000 --chunks 5 --ring 1 --buffers 2000 --jitter 0 \
+  --cancel-at 60us
+expect_text '1,025,024 bytes in 1,001 buffers'
+expect_text '0 closed, 20,000 canceled'
