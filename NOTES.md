@@ -1,7 +1,7 @@
 # Notes
 
 ## Open questions about the spec
-None.
+- **Has a run ended once its only connections left are starved?** A cancel after the end changes nothing, but a starved connection is still stalled. Here a later cancel, however late, ends that stall and counts the connection as canceled, so the run lasts until then.
 
 ## Rules that must always hold
 1. After a completion marked final, its request produces nothing more. Every request gets exactly one.

@@ -18,7 +18,7 @@ Time is simulated, to the microsecond. The report measures the design and not yo
     ring         at most 4 slots in use, 0 waits for a slot
     misuse       none
 
-A *stall* lasts from when data finds its group dry until that data gets a buffer. The total adds up the stalls of all connections.
+A *stall* lasts from when data finds its group dry until that data gets a buffer, or until the cancel time. The total adds up the stalls of all connections.
 
     tmp/main --ring 2 --ring-start 65535 --work 60us     # a crowded ring, whose counters wrap at once
     tmp/main --cancel-at 10ms                            # cancel every request partway through
@@ -33,6 +33,7 @@ It exits with 0 after a clean run, 1 if there was misuse, 2 for a wrong option, 
 These hold for any sequence of operations on the device (src/device.stet, src/ring.stet and src/buffers.stet):
 - After a completion marked final, its request produces nothing more.
 - An open request gets its completion whenever the ring has room, and only ends for a close, a cancel or a dry group.
+- A cancel stops an open request at once, however full the ring is. From then on it can post only its final "canceled".
 - A buffer id is only in a second completion if it has been returned since the first.
 - Only a return frees a buffer. A return or a read is refused unless the buffer is marked taken for that same completion.
 - Reaping returns completions in the order they were posted, with none skipped or repeated.
@@ -43,4 +44,5 @@ The compiler also checks that a consumer returns each buffer that it reaps, or r
 ## What's tested, or checked as it runs
 - That a reap marks just its own buffers as taken is only tested. Concurrent posts, cancels, reaps and returns are compared with a sequential model.
 - The simulated time, the tasks, the options and the report's figures are only tested. So is it that all that's sent arrives, unless it's canceled or its whole group is lost, and that a run is the same in any order of its tasks.
+- That --cancel-at reaches every request and ends every stall at that time is only tested. So is it that every request gets its final completion, and that the "canceled" ones are posted in order, each as soon as there's room.
 - In every run, consumers compare each buffer with the bytes that were sent. A difference would be a bug in the simulator, and stops it.
