@@ -1,6 +1,6 @@
 // The receive interface: one ring, its buffer groups, and the request on each connection. Nothing
 // here waits or knows the time.
-import ./buffers { BufferCount, Group }
+import ./buffers { Buffer, BufferCount, Group, State }
 import ./completion { Completion, Ending, Loan, RequestId }
 import ./misuse { Misuse }
 import ./ring { Capacity, Ring }
@@ -58,6 +58,41 @@ pub type Device {
       if state.status is :canceled { honors_cancel(old self, self, connection) }
     }
   }
+
+  // Only a return frees a buffer, or ends its round.
+  claim every method except [give_back] {
+    each_buffer(old @groups, @groups, (was, now) => {
+      now.round == was.round and (now.state is not :free or was.state is :free)
+    })
+  }
+
+  // Requests, their endings and reaps leave the buffers alone.
+  claim every method except [deliver, mark_taken, give_back, mark_lost] {
+    identical(@groups, old @groups)
+  }
+
+// No group or buffer has come or gone, and the rule holds of each buffer as it was and is.
+spec fn each_buffer(before: [Group], after: [Group], rule: fn(Buffer, Buffer) -> Bool) -> Bool {
+  after.size == before.size and every number, group in before {
+    after[number].buffers.size == group.buffers.size
+      and every id, buffer in group.buffers { rule(buffer, after[number].buffers[id]) }
+  }
+}
+
+// The loan is its buffer's current one, and that buffer is in this state.
+spec fn is_current(groups: [Group], loan: Loan, state: State) -> Bool {
+  group = groups.get(loan.group) else return false
+  buffer = group.buffers.get(loan.id) else return false
+  buffer.round == loan.round and buffer.state == state
+}
+
+spec fn keeps_other_buffers(before: [Group], after: [Group], loan: Loan) -> Bool {
+  after.size == before.size and every number, group in before {
+    after[number].buffers.size == group.buffers.size and every id, buffer in group.buffers {
+      (number == loan.group and id == loan.id) or after[number].buffers[id] == buffer
+    }
+  }
+}
 
 spec fn honors_cancel(before: Device, after: Device, connection: Int) -> Bool {
   state = before.connections.get(connection) else return false
@@ -149,6 +184,12 @@ pub fn Device.deliver(edit self, connection: Int, bytes: [u8]) -> Attempt {
     result,
     is_due: (old @connections)[connection].status is :open(_),
   )
+
+  claim if result is :posted(completion) and completion.outcome is :data(loan, _, _) {
+    is_current(@groups, loan, :posted) and keeps_other_buffers(old @groups, @groups, loan)
+  } else {
+    identical(@groups, old @groups)
+  }
 
   // It takes a buffer from the request's own group, and only ends the request if that has none.
   claim if result is :posted(completion) and (old @connections)[connection].status is :open(group) {
@@ -266,10 +307,38 @@ pub fn Device.advance_head(edit self, limit: Size) -> List<Completion> {
   @ring.reap(limit)
 }
 
-pub fn Device.mark_taken(edit self, loan: Loan) { @groups[loan.group].mark_taken(loan) }
+pub fn Device.mark_taken(edit self, loan: Loan) {
+  claim is_current(old @groups, loan, :posted) and is_current(@groups, loan, :taken)
+  claim keeps_other_buffers(old @groups, @groups, loan)
 
-pub fn Device.read(self, loan: Loan) -> List<u8> fails Misuse { @groups[loan.group].read(loan) }
+  @groups[loan.group].mark_taken(loan)
+}
 
-pub fn Device.give_back(edit self, loan: Loan) fails Misuse { @groups[loan.group].give_back(loan) }
+pub fn Device.read(self, loan: Loan) -> List<u8> fails Misuse {
+  claim succeeds == is_current(@groups, loan, :taken)
+  claim if succeeds { result == @groups[loan.group].buffers[loan.id].bytes }
 
-pub fn Device.mark_lost(edit self, loan: Loan) { @groups[loan.group].mark_lost(loan) }
+  group = @groups.get(loan.group) else fail Misuse.late_read
+  group.read(loan)
+}
+
+pub fn Device.give_back(edit self, loan: Loan) fails Misuse {
+  claim succeeds == is_current(old @groups, loan, :taken)
+  claim if fails { identical(self, old self) }
+  claim if succeeds {
+    buffer = @groups[loan.group].buffers[loan.id]
+    buffer.state is :free and buffer.round > loan.round
+  }
+
+  claim keeps_other_buffers(old @groups, @groups, loan)
+
+  edit group = @groups.get(loan.group) else fail Misuse.double_return
+  group.give_back(loan)
+}
+
+pub fn Device.mark_lost(edit self, loan: Loan) {
+  claim is_current(old @groups, loan, :taken) and is_current(@groups, loan, :lost)
+  claim keeps_other_buffers(old @groups, @groups, loan)
+
+  @groups[loan.group].mark_lost(loan)
+}

@@ -108,3 +108,16 @@ test "a request has to name a group, and a connection that has no other" {
   expect device.post_receive(0, 1) fails :double_post
   expect device.open_request(0) == request
 }
+
+test "a read or a return is refused unless it names a buffer that's taken for that loan" {
+  var device = small_device()
+  _ = device.post_receive(0, 0)
+  _ = device.deliver(0, "a")
+  _ = device.reap_all()
+  _ = device.deliver(0, "b")
+
+  wrong = each(loan(1), loan(2), loan(0, round: 1), loan(0, group: each(-1, 1, 2)))
+  expect device.read(wrong) fails :late_read
+  expect device.give_back(wrong) fails :double_return
+  expect device.read(loan(0)) == "a".bytes
+}
