@@ -43,7 +43,18 @@ pub type Device {
     every earlier in 0..later { has_no_clash(@ring.posted[earlier], @ring.posted[later]) }
   }
 
-  // These facts let each method prove the two rules above.
+  // A completion's offset is the count of bytes that its connection had received before it, over
+  // all of its requests. So none is skipped or repeated.
+  claim every i, completion in @ring.posted {
+    if completion.outcome is :data(_, offset, _) {
+      offset == bytes_in(@ring.posted[..i], completion.request.connection)
+    }
+  }
+
+  // These facts let each method prove the rules above.
+  claim every connection, state in @connections {
+    state.bytes_received == bytes_in(@ring.posted, connection)
+  }
   claim every completion in @ring.posted {
     if completion.outcome is :final(_) { has_ended(@connections, completion.request) }
   }
@@ -64,6 +75,16 @@ pub type Device {
     each_buffer(old @groups, @groups, (was, now) => {
       now.round == was.round and (now.state is not :free or was.state is :free)
     })
+  }
+
+  // A lost buffer stays lost.
+  claim every method {
+    each_buffer(old @groups, @groups, (was, now) => was.state is not :lost or now == was)
+  }
+
+  // A buffer's bytes don't change from its completion until its return.
+  claim every method {
+    each_buffer(old @groups, @groups, (was, now) => was.state is :free or now.bytes == was.bytes)
   }
 
   // Requests, their endings and reaps leave the buffers alone.
@@ -115,6 +136,14 @@ spec fn has_no_clash(earlier: Completion, later: Completion) -> Bool {
   :data(a, _, _) = earlier.outcome else return true
   :data(b, _, _) = later.outcome else return true
   a.group != b.group or a.id != b.id or a.round < b.round
+}
+
+// How many of the connection's bytes the completions carry.
+spec fn bytes_in(completions: [Completion], connection: Int) -> Int {
+  completions.sum(completion => match completion.outcome {
+    :data(_, _, length) if completion.request.connection == connection => length
+    else => 0
+  })
 }
 
 spec fn has_ended(connections: [Connection], request: RequestId) -> Bool {
