@@ -70,6 +70,20 @@ pub type Device {
     }
   }
 
+  // Only these five start, stop or end a request. Each claims what it does to that one, and that it
+  // leaves the other connections alone.
+  claim every pub method except [post_receive, deliver, close, cancel, post_canceled] {
+    @connections == old @connections
+  }
+
+  // Nothing else posts a completion, or takes one out of the ring.
+  claim every pub method except [deliver, close, post_canceled] { @ring.posted == old @ring.posted }
+  claim every method except [advance_head] { @ring.reaped == old @ring.reaped }
+
+  claim every method {
+    @ring.capacity == old @ring.capacity and @buffer_size == old @buffer_size
+  }
+
   // Only a return frees a buffer, or ends its round.
   claim every method except [give_back] {
     each_buffer(old @groups, @groups, (was, now) => {
@@ -113,6 +127,11 @@ spec fn keeps_other_buffers(before: [Group], after: [Group], loan: Loan) -> Bool
       (number == loan.group and id == loan.id) or after[number].buffers[id] == buffer
     }
   }
+}
+
+spec fn keeps_other_connections(before: [Connection], after: [Connection], changed: Int) -> Bool {
+  after.size == before.size
+    and every connection, state in before { connection == changed or after[connection] == state }
 }
 
 spec fn honors_cancel(before: Device, after: Device, connection: Int) -> Bool {
@@ -159,6 +178,16 @@ spec fn has_begun(groups: [Group], loan: Loan) -> Bool {
 }
 
 pub fn Device.new(layout: Layout) -> Device {
+  claim result.ring.capacity == layout.ring_capacity and result.ring.posted.is_empty()
+  claim result.buffer_size == layout.buffer_size and result.groups.size == layout.groups
+  claim every group in result.groups {
+    group.buffers.size == layout.buffers_per_group
+      and every buffer in group.buffers { buffer.state is :free }
+  }
+
+  claim result.connections.size == layout.connections
+  claim every state in result.connections { state.status is :idle(none) }
+
   Device {
     buffer_size: layout.buffer_size,
     ring: Ring(layout.ring_capacity, layout.ring_start),
@@ -167,12 +196,26 @@ pub fn Device.new(layout: Layout) -> Device {
   }
 }
 
-pub fn Device.free_slots(self) -> Int { @ring.free_slots() }
+pub fn Device.free_slots(self) -> Int {
+  claim 0 <= result <= @ring.capacity
+  claim result == @ring.capacity - (@ring.posted.size - @ring.reaped.size)
 
-pub fn Device.is_dry(self, group: Int) -> Bool { @groups[group].is_dry() }
+  @ring.free_slots()
+}
+
+pub fn Device.is_dry(self, group: Int) -> Bool {
+  claim result == every buffer in @groups[group].buffers { buffer.state is not :free }
+
+  @groups[group].is_dry()
+}
 
 // The connection's request, unless that's canceled or has posted its final completion.
 pub fn Device.open_request(self, connection: Int) -> RequestId? {
+  claim (result is not none) == (@connections[connection].status is :open(_))
+  claim if result is some(request) {
+    request == RequestId { connection, number: @connections[connection].request_count }
+  }
+
   state = @connections[connection]
   if state.status is :open(_) {
     RequestId { connection, number: state.request_count }
@@ -190,9 +233,13 @@ pub fn Device.post_receive(edit self, connection: Int, group: Int) -> RequestId 
   claim succeeds
     == (0 <= group < @groups.size and (old @connections)[connection].status is :idle(_))
   claim if succeeds {
-    @connections[connection].status == :open(group) and @open_request(connection) == result
+    state = @connections[connection]
+    state.status == :open(group)
+      and state.request_count == (old @connections)[connection].request_count + 1
+      and result == RequestId { connection, number: state.request_count }
   }
 
+  claim keeps_other_connections(old @connections, @connections, connection)
   claim if fails { identical(self, old self) }
 
   if not (0 <= group < @groups.size) { fail Misuse.unknown_group }
@@ -265,15 +312,13 @@ pub fn Device.cancel(edit self, request: RequestId) {
   claim if (old @connections).get(request.connection) is some(state)
       and state.request_count == request.number
       and state.status is :open(_) {
-    @connections[request.connection].status is :canceled
+    @connections[request.connection] == Connection { ..state, status: :canceled }
   } else {
     identical(self, old self)
   }
 
   claim identical(self, Device { ..old self, connections: @connections })
-  claim every connection, state in old @connections {
-    if connection != request.connection { @connections[connection] == state }
-  }
+  claim keeps_other_connections(old @connections, @connections, request.connection)
 
   if @open_request(request.connection) != request { return }
   @connections[request.connection].status = :canceled
@@ -307,7 +352,7 @@ fn Device.end(edit self, request: RequestId, ending: Ending) -> Attempt {
 }
 
 // A request that's due a completion always gets it if the ring has room, and only ends if that's
-// final.
+// final. No other connection is affected.
 spec fn is_answered(
   before: Device,
   after: Device,
@@ -323,6 +368,8 @@ spec fn is_answered(
     :posted(completion) => is_due
       and completion.request == RequestId { connection, number: state.request_count }
       and after.ring.posted == before.ring.posted + [completion]
+      and keeps_other_connections(before.connections, after.connections, connection)
+      and after.connections[connection].request_count == state.request_count
       and has_ended(after.connections, completion.request) == (completion.outcome is :final(_))
       and (completion.outcome is :final(_) or after.connections[connection].status == state.status)
   }
