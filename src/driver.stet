@@ -28,11 +28,15 @@ pub fn Lease.read(self) -> List<u8> {
 }
 
 pub fn Lease.give_back(take self) {
+  claim Nic.give_back.calls.map(call => call.args.loan) == [old @loan]
+
   Lease { loan } = take self
   Nic.give_back(loan) catch _ { panic("a leased buffer is taken") }
 }
 
 pub fn Lease.report_lost(take self) {
+  claim Nic.mark_lost.calls.map(call => call.args.loan) == [old @loan]
+
   Lease { loan } = take self
   Nic.mark_lost(loan)
 }
@@ -43,6 +47,18 @@ pub data Reaped { completion: Completion, lease: Lease? }
 // Takes up to `limit` completions from the ring, oldest first. It's one step, so that nobody sees a
 // buffer that has left the ring and isn't yet taken.
 pub fn reap(limit: Size) -> List<Reaped> {
+  // It hands over just what left the ring, in order, each with the lease on its own buffer.
+  claim Nic.advance_head.calls.size == 1
+  claim any Nic.advance_head(asked) returned completions {
+    asked == limit and result.map(reaped => reaped.completion) == completions
+  }
+
+  claim every reaped in result { reaped.lease?.loan == reaped.completion.loan() }
+
+  // It marks those buffers as taken, and no others.
+  claim Nic.mark_taken.calls.map(call => call.args.loan)
+    == result.filter_map(reaped => reaped.completion.loan())
+
   atomic Nic {
     var batch = List<Reaped>()
     for completion in Nic.advance_head(limit) {

@@ -3,12 +3,19 @@
 // Simulates one run of the receive interface, and prints its report. It exits with 1 if there was
 // any misuse, and with 2 for a wrong option.
 import cli
+import ./driver { Nic }
 import ./journal { Event, Journal }
 import ./options { Options }
 import ./report { Report }
 import ./simulation
 import ./timeline { Time }
 import ./tracing
+
+// Only a reap takes completions from the ring or marks buffers as taken, and only a lease's holder
+// can report its buffer lost.
+claim never uses Nic.advance_head except [driver.reap]
+claim never uses Nic.mark_taken except [driver.reap]
+claim never uses Nic.mark_lost except [driver.Lease.report_lost]
 
 shared type Observer { report: Report, prints_trace: Bool }
 

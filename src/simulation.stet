@@ -11,6 +11,10 @@ import ./timeline { Actor, Schedule, Timeline }
 
 // Runs until nothing more can happen, and tells the Journal all that does.
 pub fn run(options: Options) {
+  // A run doesn't depend on the machine's clock or its random numbers.
+  claim never uses Clock
+  claim never uses Random
+
   actor_count = 1 + options.consumers + options.connections
   with Nic = Device(options.layout()),
       Timeline = Schedule(actor_count),
