@@ -1,5 +1,6 @@
 // Whole runs, judged by an auditor that follows their events and knows only the spec's rules.
 import sim { always }
+import ./audits/deliveries
 import ./completion { Completion, Ending, Loan, RequestId }
 import ./journal { Event, Journal }
 import ./misuse { Misuse }
@@ -189,6 +190,7 @@ fn audit(options: Options) -> Auditor {
     always(() => not Journal.has_posted_after_final, () => run(options))
   }
 
+  deliveries.expect_on_time(options, auditor.events)
   auditor.expect_stalls_reported()
   auditor
 }

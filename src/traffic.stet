@@ -21,6 +21,10 @@ pub fn Dice.for_consumer(options: Options, consumer: Int) -> Dice {
 
 // A number within the jitter of the average. It's only 0 if the average is.
 pub fn Dice.vary(edit self, average: Int) -> Int {
+  // The audits of drawn runs use the same dice, so they couldn't tell if this were wrong.
+  claim if average >= 0 { 100 * (result - average).abs() <= average * @jitter }
+  claim if average > 0 { result > 0 }
+
   spread = Int(i128(average) * @jitter / 100)
   average - spread + @rng.below(2 * spread + 1)
 }
