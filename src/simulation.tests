@@ -1,5 +1,6 @@
 // Whole runs, judged by an auditor that follows their events and knows only the spec's rules.
 import sim { always }
+import ./audits/consumers
 import ./audits/deliveries
 import ./completion { Completion, Ending, Loan, RequestId }
 import ./journal { Event, Journal }
@@ -191,6 +192,7 @@ fn audit(options: Options) -> Auditor {
   }
 
   deliveries.expect_on_time(options, auditor.events)
+  consumers.expect_on_time(options, auditor.events)
   auditor.expect_stalls_reported()
   auditor
 }

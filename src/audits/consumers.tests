@@ -1,0 +1,123 @@
+// Audits the program's side of a run: how long its consumers take, and when and in what order its
+// connections get their requests.
+import ../completion { Completion, Loan }
+import ../journal { Event }
+import ../options { Options }
+import ../timeline { Time }
+import ../traffic { Dice }
+
+// The buffer that a consumer is working on.
+data Job { loan: Loan, length: Int, done_at: Time, is_processed: Bool = false }
+
+data Consumer { dice: Dice, unread: Deque<Completion> = Deque(), job: Job? = none }
+
+// `line` has the stalled connections whose "out of buffers" has been read.
+data Group { free_count: Int, line: Deque<Int> = Deque() }
+
+type Program {
+  options: Options,
+  consumers: List<Consumer>,
+  groups: List<Group>,
+  slots_in_use: Int = 0,
+  time: Time = 0,
+
+  // The connections that have to get a request at this time, in order.
+  owed: Deque<Int> = Deque(),
+}
+
+pub fn expect_on_time(options: Options, events: [(Time, Event)]) {
+  var program = Program {
+    options,
+    consumers: List.filled_by(options.consumers, n => Consumer {
+      dice: Dice.for_consumer(options, n),
+    }),
+    groups: List.filled(options.groups, Group { free_count: options.buffers }),
+  }
+
+  for connection in 0..options.connections { program.owed.push_back(connection) }
+
+  for (time, event) in events {
+    if program.time < time { program.expect_nothing_due() }
+    program.time = time
+    program.follow(event)
+  }
+
+  program.expect_nothing_due()
+}
+
+fn Program.is_canceled(self) -> Bool {
+  @options.cancel_at is some(delay) and delay.micros() <= @time
+}
+
+// This has to hold whenever time passes.
+fn Program.expect_nothing_due(self) {
+  expect @owed.is_empty()
+  expect @slots_in_use == 0 or @consumers.all(consumer => consumer.job is not none)
+
+  // Whatever the rule for the line, nobody should stand in it while a buffer and a slot go unused.
+  if not @is_canceled() and @slots_in_use < @options.ring {
+    expect @groups.all(group => group.line.is_empty() or group.free_count == 0)
+  }
+}
+
+fn Program.follow(edit self, event: Event) {
+  match event {
+    :requested(request, group) => {
+      expect @owed.pop_front() == request.connection
+      expect group == request.connection % @options.groups
+    }
+    :posted(completion) => {
+      @slots_in_use += 1
+      if completion.loan() is some(loan) { @groups[loan.group].free_count -= 1 }
+    }
+    :reaped(consumer, batch) => {
+      expect @consumers[consumer].job is none
+      @slots_in_use -= batch.size
+      for completion in batch { @consumers[consumer].unread.push_back(completion) }
+      @read_on(consumer)
+    }
+    :processed(consumer, loan, length) => {
+      expect @consumers[consumer].job == Job { loan, length, done_at: @time }
+      @consumers[consumer].job = Job { loan, length, done_at: @time, is_processed: true }
+    }
+    :returned(consumer, loan) => {
+      @groups[loan.group].free_count += 1
+      @resume_first(loan.group)
+      @finish_job(consumer, loan)
+    }
+    :lost(consumer, loan) => @finish_job(consumer, loan)
+    :canceled(_) | :gave_up(_) | :found_ring_full(_) | :refused(_) => {}
+  }
+}
+
+fn Program.finish_job(edit self, consumer: Int, loan: Loan) {
+  expect @consumers[consumer].job.take() is some(job)
+    and job.loan == loan
+    and job.is_processed
+    and job.done_at == @time
+  @read_on(consumer)
+}
+
+// Only data takes time, so a consumer reads its batch at once as far as the next buffer.
+fn Program.read_on(edit self, consumer: Int) {
+  while @consumers[consumer].unread.pop_front() is some(Completion { request, outcome }) {
+    match outcome {
+      :data(loan, _, length) => {
+        done_at = @time + @consumers[consumer].dice.vary_time(@options.work)
+        @consumers[consumer].job = Job { loan, length, done_at }
+        return
+      }
+      :final(:out_of_buffers) => {
+        group = request.connection % @options.groups
+        @groups[group].line.push_back(request.connection)
+        @resume_first(group)
+      }
+      :final(:closed | :canceled) => {}
+    }
+  }
+}
+
+fn Program.resume_first(edit self, group: Int) {
+  if @is_canceled() or @groups[group].free_count == 0 { return }
+  if @groups[group].line.pop_front() is some(connection) { @owed.push_back(connection) }
+}
