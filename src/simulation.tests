@@ -2,6 +2,7 @@
 import sim { always }
 import ./audits/consumers
 import ./audits/deliveries
+import ./audits/figures
 import ./completion { Completion, Ending, Loan, RequestId }
 import ./journal { Event, Journal }
 import ./misuse { Misuse }
@@ -151,39 +152,12 @@ fn Auditor.expect_all_received(self) {
   expect @endings.values().count(ending => ending is :closed) == @options.connections
 }
 
-// How long each stall lasted: until its data got a buffer, or else until the cancel or the run's
-// end.
-fn Auditor.stalls(self) -> List<Time> {
-  var since = Map<Int, Time>(), lengths = List<Time>(), end: Time = 0
-  for (time, event) in @events {
-    end = time
-    :posted(Completion { request, outcome }) = event else continue
-    if outcome is :final(:out_of_buffers) { _ = since.get_or_insert(request.connection, time) }
-    if outcome is :data(_, _, _) and since.swap_remove(request.connection) is some(start) {
-      lengths.push(time - start)
-    }
-  }
-
-  if @options.cancel_at is some(delay) { end = delay.micros() }
-  lengths + since.values().map(start => end - start)
-}
-
-fn Auditor.expect_stalls_reported(self) {
+fn Auditor.expect_reported(self) {
   var report = Report()
   for (time, event) in @events { report.add(time, event) }
   report.finish()
-
-  stalls = @stalls()
-  expected = if stalls.max() is some(longest) {
-    "{stalls.size}: {in_ms(stalls.sum())} in all, longest {in_ms(longest)}"
-  } else {
-    "none"
-  }
-
-  expect report.lines().first_where(line => line.starts_with("stalls")) == "stalls       {expected}"
+  expect report.lines() == figures.report_lines(@options, @events)
 }
-
-fn in_ms(time: Time) -> Text { "{(F64(Int(time)) / 1000.0).to_fixed(3)} ms" }
 
 fn audit(options: Options) -> Auditor {
   var auditor = Auditor { options }
@@ -193,7 +167,7 @@ fn audit(options: Options) -> Auditor {
 
   deliveries.expect_on_time(options, auditor.events)
   consumers.expect_on_time(options, auditor.events)
-  auditor.expect_stalls_reported()
+  auditor.expect_reported()
   auditor
 }
 
@@ -289,4 +263,23 @@ test "a cancel gets through a full ring, whenever it comes" {
   auditor = audit(Options { ..crowded, ring: each(1, 2), cancel_at: each(0..200) * 1us })
   auditor.expect_settled()
   expect auditor.finished.size == crowded.connections
+}
+
+// Drawn runs are short. In this one the counts pass 1,000, and the times pass a millisecond.
+test "a longer run keeps the rules too" {
+  auditor = audit(Options {
+    connections: 5,
+    chunks: 250,
+    groups: 2,
+    buffers: 3,
+    buffer_size: 16,
+    chunk_size: 12,
+    ring: 4,
+    batch: 3,
+    cancel_at: each(none, 12ms),
+  })
+
+  auditor.expect_settled()
+  expect auditor.endings.size > 100
+    and auditor.events.count(((_, it)) => it is :processed(_, _, _)) > 1000
 }

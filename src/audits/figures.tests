@@ -1,0 +1,122 @@
+// Works out the report that a run should have. It looks over the whole run for each figure, and
+// shares no code with the Report, which keeps running totals.
+import ../completion { Completion, Ending }
+import ../journal { Event }
+import ../misuse { Misuse }
+import ../options { Options }
+import ../timeline { Time }
+
+pub fn report_lines(options: Options, events: [(Time, Event)]) -> List<Text> {
+  (end, _) = events.last() else panic("every run posts a request")
+  posted = events.filter_map(((_, event)) => if event is :posted(it) { it } else { none })
+  lengths = posted.filter_map(it => if it.outcome is :data(_, _, length) { length } else { none })
+  closed = count_ended(posted, :closed)
+  waits = events.count(((_, event)) => event is :found_ring_full(_))
+
+  lines: List<Text> = [
+    "time         {in_ms(end)}, simulated",
+    "received     {with_noun(lengths.sum(), "byte")} in {with_noun(lengths.size, "buffer")}",
+    "throughput   {throughput(lengths, Int(end))}",
+    "connections  {closed.with_commas()} closed, {unclosed(options, options.connections - closed)}",
+    "requests     {requests(posted)}",
+    "stalls       {stalls(stall_lengths(options, events, end))}",
+    "buffers      at most {peak(events, buffers_taken).with_commas()} in use",
+    "ring         at most {with_noun(peak(events, slots_taken), "slot")} in use, "
+      + "{with_noun(waits, "wait")} for a slot",
+  ]
+  lines + misuse_lines(events)
+}
+
+fn throughput(lengths: [Int], micros: Int) -> Text {
+  if micros == 0 { return "not measured, since no time passed" }
+  megabytes = F64(lengths.sum()) / F64(micros)
+  "{megabytes.to_fixed(2)} MB/s, {with_noun(lengths.size * 1_000_000 / micros, "buffer")}/s"
+}
+
+// A connection that didn't close was canceled, if there was a cancel, and otherwise it starved.
+fn unclosed(options: Options, count: Int) -> Text {
+  if options.cancel_at is not none or count == 0 { return "{count.with_commas()} canceled" }
+  "0 canceled, {count.with_commas()} starved by the loss of a whole group"
+}
+
+// Every request has one final completion, so this counts those.
+fn requests(posted: [Completion]) -> Text {
+  "{posted.count(it => it.is_final()).with_commas()}: "
+    + "{count_ended(posted, :closed).with_commas()} closed, "
+    + "{count_ended(posted, :out_of_buffers).with_commas()} out of buffers, "
+    + "{count_ended(posted, :canceled).with_commas()} canceled"
+}
+
+fn count_ended(posted: [Completion], ending: Ending) -> Int {
+  posted.count(it => it.outcome == :final(ending))
+}
+
+// How long each stall lasted: until its data got a buffer, or else until the cancel or the run's
+// end.
+fn stall_lengths(options: Options, events: [(Time, Event)], run_end: Time) -> List<Time> {
+  var since = Map<Int, Time>(), lengths = List<Time>()
+  for (time, event) in events {
+    :posted(Completion { request, outcome }) = event else continue
+    if outcome is :final(:out_of_buffers) { _ = since.get_or_insert(request.connection, time) }
+    if outcome is :data(_, _, _) and since.swap_remove(request.connection) is some(start) {
+      lengths.push(time - start)
+    }
+  }
+
+  end: Time = if options.cancel_at is some(delay) { delay.micros() } else { run_end }
+  lengths + since.values().map(start => end - start)
+}
+
+fn stalls(lengths: [Time]) -> Text {
+  longest = lengths.max() else return "none"
+  "{lengths.size.with_commas()}: {in_ms(lengths.sum())} in all, longest {in_ms(longest)}"
+}
+
+fn peak(events: [(Time, Event)], change: fn(Event) -> Int) -> Int {
+  var level = 0, highest = 0
+  for (_, event) in events {
+    level += change(event)
+    highest = max(highest, level)
+  }
+
+  highest
+}
+
+// A lost buffer stays in use.
+fn buffers_taken(event: Event) -> Int {
+  match event {
+    :posted(completion) if not completion.is_final() => 1
+    :returned(_, _) => -1
+    else => 0
+  }
+}
+
+fn slots_taken(event: Event) -> Int {
+  match event {
+    :posted(_) => 1
+    :reaped(_, batch) => -batch.size
+    else => 0
+  }
+}
+
+pub fn misuse_in(event: Event) -> Misuse? {
+  match event {
+    :lost(_, _) => :leak
+    :refused(kind) => kind
+    else => none
+  }
+}
+
+// A line for each kind, in the order that they first happened.
+fn misuse_lines(events: [(Time, Event)]) -> List<Text> {
+  kinds = events.filter_map(((_, event)) => misuse_in(event))
+  if kinds.is_empty() { return ["misuse       none"] }
+  Set.of(kinds).keys().map(kind => {
+    times = events.filter(((_, event)) => misuse_in(event) == kind).map(((time, _)) => time)
+    "misuse       {kind.description}: {with_noun(times.size, "time")}, first at {in_ms(times[0])}"
+  })
+}
+
+fn with_noun(count: Int, noun: Str) -> Text { count.with_noun(noun, "{noun}s") }
+
+fn in_ms(time: Time) -> Text { "{(F64(Int(time)) / 1000.0).to_fixed(3)} ms" }
