@@ -18,9 +18,10 @@ shared type Auditor {
   groups: Map<RequestId, Int> = Map(),
   endings: Map<RequestId, Ending> = Map(),
   ring: Deque<Completion> = Deque(),
-  holders: Map<(Int, Int), Holder> = Map(),  // By group and buffer id.
-  bytes_posted: Map<Int, Int> = Map(),       // By connection.
-  finished: Set<Int> = Set(),                // The connections that have closed or been canceled.
+  holders: Map<(Int, Int), Holder> = Map(),   // By group and buffer id.
+  bytes_posted: Map<Int, Int> = Map(),        // By connection.
+  finished: Set<Int> = Set(),                 // The connections that have closed or been canceled.
+  returned_ids: Map<Int, List<Int>> = Map(),  // By group, those that haven't been used again.
   bytes_processed: Int = 0,
   has_posted_after_final: Bool = false,
 }
@@ -66,8 +67,10 @@ Auditor is Journal {
         @holders[(loan.group, loan.id)] = :lost
       }
       :refused(kind) => expect @options.misuse.has(kind)
-      :returned(consumer, loan) =>
+      :returned(consumer, loan) => {
         expect @holders.swap_remove((loan.group, loan.id)) == :consumer(consumer)
+        @returned_ids.get_or_insert(loan.group, []).push(loan.id)
+      }
     }
   }
 }
@@ -107,6 +110,9 @@ fn Auditor.check_posted(edit self, completion: Completion) {
       expect @groups.get(request) == loan.group and 0 <= loan.id < @options.buffers
       expect not @holders.has((loan.group, loan.id))
       @holders[(loan.group, loan.id)] = :ring
+      if @returned_ids.get_or_insert(loan.group, []).pop() is some(latest) {
+        expect loan.id == latest
+      }
 
       edit posted = @bytes_posted.get_or_insert(request.connection, 0)
       expect offset == posted and 1 <= length <= @options.buffer_size
@@ -152,6 +158,27 @@ fn Auditor.expect_all_received(self) {
   expect @endings.values().count(ending => ending is :closed) == @options.connections
 }
 
+// Each mistake that was asked for is made at its first chance, and then at one in `misuse_every`.
+fn Auditor.expect_mistakes_on_schedule(self) {
+  for kind in @options.misuse {
+    chances = @times_of(event => is_chance(kind, event))
+    expect @times_of(event => figures.misuse_in(event) == kind)
+      == chances.chunks(@options.misuse_every).map(times => times[0])
+  }
+}
+
+fn Auditor.times_of(self, is_wanted: fn(Event) -> Bool) -> List<Time> {
+  @events.filter(((_, event)) => is_wanted(event)).map(((time, _)) => time)
+}
+
+fn is_chance(kind: Misuse, event: Event) -> Bool {
+  match kind {
+    :leak => event is :processed(_, _, _)
+    :double_return | :late_read => event is :returned(_, _)
+    :double_post | :unknown_group => event is :requested(_, _)
+  }
+}
+
 fn Auditor.expect_reported(self) {
   var report = Report()
   for (time, event) in @events { report.add(time, event) }
@@ -167,6 +194,7 @@ fn audit(options: Options) -> Auditor {
 
   deliveries.expect_on_time(options, auditor.events)
   consumers.expect_on_time(options, auditor.events)
+  auditor.expect_mistakes_on_schedule()
   auditor.expect_reported()
   auditor
 }
@@ -240,6 +268,30 @@ test "whatever the misuse, a connection only starves if its whole group is lost"
     lost_count = auditor.holders.keys().count(key => key.0 == connection % chosen.groups)
     expect auditor.finished.has(connection) or (at is none and lost_count == chosen.buffers)
   }
+}
+
+test "misuse that's refused changes nothing else" (
+  draw: Draw,
+  misuse: List<Misuse>,
+  misuse_every: Few,
+  at: Some?,
+) {
+  chosen = Options { ..draw.options(), misuse, misuse_every, cancel_at: at.map(n => n * 3us) }
+  expect audit(chosen).events.filter(((_, event)) => event is not :refused(_))
+    == audit(Options { ..chosen, misuse: misuse.filter(kind => kind is :leak) }).events
+}
+
+test "a cancel changes nothing before its time, and nothing at all after the end" (
+  draw: Draw,
+  at: Some,
+) {
+  whole = audit(draw.options()).events
+  (end, _) = whole[whole.size - 1]
+  cancel_time = each(Int(end) * at / 8, Int(end) + 1)
+  canceled = audit(Options { ..draw.options(), cancel_at: cancel_time * 1us }).events
+  expect canceled.filter(((time, _)) => time < cancel_time)
+    == whole.filter(((time, _)) => time < cancel_time)
+  if cancel_time > end { expect canceled == whole }
 }
 
 const crowded = Options {
