@@ -1,5 +1,8 @@
-// These tests run the real main. The reports were worked out by hand.
+// These tests run the real main. The reports that are written out were worked out by hand.
 import server/scenarios { CommandResult, run_command }
+import ./audits/figures
+import ./draws { Draw, Few, Some }
+import ./misuse { Misuse }
 
 fn with_tool(scene: fn()) { scenarios.run(main, autostart: false, scene) }
 
@@ -301,6 +304,23 @@ test "a trace shows an open request's cancel by its final completion alone" with
   })
 }
 
+test "a trace shows waits for a slot, and misuse" with scenarios {
+  arguments = "{steady} --chunks 1 --work 5us --ring 1 --misuse leak --misuse double-post --trace"
+  expected = [
+    "       0 us  request 0.1 is posted for group 0",
+    "       0 us  misuse: the program posted a request on a connection that already had one",
+    "      10 us  request 0.1 completes: buffer 0.0, length 100",
+    "      10 us  connection 0 waits for a slot in the ring",
+    "      10 us  consumer 0 reaps 1",
+    "      10 us  request 0.1 completes: FINAL, closed",
+    "      15 us  consumer 0 has processed buffer 0.0",
+    "      15 us  misuse: consumer 0 lost buffer 0.0",
+    "      15 us  consumer 0 reaps 1",
+    "time         0.015 ms, simulated",
+  ]
+  with_tool(() => expect run_command(arguments).stdout.starts_with(expected.join("\n")))
+}
+
 test "a large chunk is split, and a run may take no time" with scenarios {
   with_tool(() => {
     expect run_command("{steady} --buffer-size 40").stdout.contains("300 bytes in 9 buffers")
@@ -327,4 +347,58 @@ test "a value out of range is refused, by its option's name" with scenarios {
     outcome = run_command("{option}={value}")
     expect outcome.exit_code == 2 and outcome.stdout == "" and outcome.stderr.contains(option)
   })
+}
+
+// This one wasn't worked out by hand. It holds the defaults, the dice and the order of ties steady.
+test "the example in README.md gives the report that's shown there" with scenarios {
+  report = """
+    time         50.726 ms, simulated
+    received     4,116,827 bytes in 4,000 buffers
+    throughput   81.16 MB/s, 78,855 buffers/s
+    connections  4 closed, 0 canceled
+    requests     464: 4 closed, 460 out of buffers, 0 canceled
+    stalls       430: 13.314 ms in all, longest 0.080 ms
+    buffers      at most 4 in use
+    ring         at most 4 slots in use, 0 waits for a slot
+    misuse       none
+    """
+  with_tool(() => expect run_command("--buffers 4") == printed(report))
+}
+
+shared type Recorder { events: List<(Time, Event)> = [] }
+
+Recorder is Journal {
+  fn add(edit self, time: Time, event: Event) { @events.push((time, event)) }
+}
+
+fn command_line(chosen: Options) -> Text {
+  var words: List<Text> = [
+    "--connections {chosen.connections} --chunks {chosen.chunks} --chunk-size {chosen.chunk_size}",
+    "--gap {chosen.gap.micros()}us --jitter {chosen.jitter} --seed={chosen.seed}",
+    "--groups {chosen.groups} --buffers {chosen.buffers} --buffer-size {chosen.buffer_size}",
+    "--ring {chosen.ring} --ring-start {chosen.ring_start} --batch {chosen.batch}",
+    "--consumers {chosen.consumers} --work {chosen.work.micros()}us",
+    "--misuse-every {chosen.misuse_every}",
+  ]
+  for kind in chosen.misuse { words.push("--misuse {kind.name.replace("_", "-")}") }
+  if chosen.cancel_at is some(delay) { words.push("--cancel-at {delay.micros()}us") }
+  words.join(" ")
+}
+
+test "any command prints its run's figures, and exits with 1 just if there was misuse" (
+  draw: Draw,
+  misuse: List<Misuse>,
+  misuse_every: Few,
+  at: Some?,
+) with scenarios {
+  chosen = Options { ..draw.options(), misuse, misuse_every, cancel_at: at.map(n => n * 3us) }
+  var recorder = Recorder {}
+  with Journal = edit recorder { simulation.run(chosen) }
+
+  report = figures.report_lines(chosen, recorder.events).join("\n")
+  has_misuse = recorder.events.any(((_, event)) => figures.misuse_in(event) is not none)
+  with_tool(
+    () => expect run_command(command_line(chosen))
+      == printed(report, if has_misuse { 1 } else { 0 })
+  )
 }

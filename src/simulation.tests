@@ -4,6 +4,7 @@ import ./audits/consumers
 import ./audits/deliveries
 import ./audits/figures
 import ./completion { Completion, Ending, Loan, RequestId }
+import ./draws { Draw, Few, Some }
 import ./journal { Event, Journal }
 import ./misuse { Misuse }
 import ./report { Report }
@@ -197,46 +198,6 @@ fn audit(options: Options) -> Auditor {
   auditor.expect_mistakes_on_schedule()
   auditor.expect_reported()
   auditor
-}
-
-// Small enough that groups run dry, rings fill and events tie.
-type Few = Int where 1 <= it <= 4
-type Some = Int where 0 <= it <= 8
-
-data Draw {
-  connections: Few,
-  chunks: Some,
-  chunk_size: Few,
-  gap: Some,
-  groups: Few,
-  buffers: Few,
-  buffer_size: Few,
-  ring_bits: Few,
-  before_wrap: Some,
-  consumers: Few,
-  batch: Few,
-  work: Some,
-  jitter: options.Jitter,
-  seed: Int,
-}
-
-fn Draw.options(self) -> Options {
-  Options {
-    connections: @connections,
-    chunks: @chunks,
-    chunk_size: @chunk_size,
-    gap: @gap * 1us,
-    groups: @groups,
-    buffers: @buffers,
-    buffer_size: @buffer_size,
-    ring: 1 << (@ring_bits - 1),
-    ring_start: u16(65_535 - @before_wrap),
-    consumers: @consumers,
-    batch: @batch,
-    work: @work * 1us,
-    jitter: @jitter,
-    seed: @seed,
-  }
 }
 
 test "any run keeps the rules, and receives all that was sent" (draw: Draw) {

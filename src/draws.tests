@@ -1,0 +1,42 @@
+// The options that tests generate for whole runs.
+import ./options { Jitter, Options }
+
+// Small enough that groups run dry, rings fill and events tie.
+pub type Few = Int where 1 <= it <= 4
+pub type Some = Int where 0 <= it <= 8
+
+pub data Draw {
+  connections: Few,
+  chunks: Some,
+  chunk_size: Few,
+  gap: Some,
+  groups: Few,
+  buffers: Few,
+  buffer_size: Few,
+  ring_bits: Few,
+  before_wrap: Some,
+  consumers: Few,
+  batch: Few,
+  work: Some,
+  jitter: Jitter,
+  seed: Int,
+}
+
+pub fn Draw.options(self) -> Options {
+  Options {
+    connections: @connections,
+    chunks: @chunks,
+    chunk_size: @chunk_size,
+    gap: @gap * 1us,
+    groups: @groups,
+    buffers: @buffers,
+    buffer_size: @buffer_size,
+    ring: 1 << (@ring_bits - 1),
+    ring_start: u16(65_535 - @before_wrap),
+    consumers: @consumers,
+    batch: @batch,
+    work: @work * 1us,
+    jitter: @jitter,
+    seed: @seed,
+  }
+}
