@@ -2,10 +2,11 @@
 
 ## Open questions about the spec
 - **Has a run ended once its only connections left are starved?** A cancel after the end changes nothing, but a starved connection is still stalled. Here a later cancel, however late, ends that stall and counts the connection as canceled, so the run lasts until then.
+- **Should one free buffer resume several connections?** Here it does, by the rule for the line below: each "out of buffers" that's read while the buffer is still free brings a new request, and all but one of those find the group dry again. With a large ring and slow consumers, the requests and the time to simulate them grow as the square of the connections. `--connections 4000 --chunks 1 --ring 32768 --work 1ms` posts 643,837 requests.
 
 ## Rules that must always hold
 1. After a completion marked final, its request produces nothing more. Every request gets exactly one.
-2. A buffer id is held by at most one completion at a time.
+2. A buffer id is held by at most one completion at a time, and its bytes don't change while it's held.
 3. A buffer goes back to its group only after its consumer returns it, and every buffer that a consumer takes is returned or reported lost.
 4. Reaping returns completions in the order they were posted, each exactly once.
 5. The ring's free slots never come to more than its capacity, even when the counters wrap.
@@ -14,6 +15,7 @@
 8. From the cancel time on, no request posts anything but its final "canceled", and no stall goes on.
 
 ## Other rules
+- Data is posted as soon as it has arrived and has a request, a buffer and a slot. An idle consumer reaps it at once, and reads its batch in order.
 - A full ring makes a completion wait for a slot, and ends no request.
 - A final completion carries no data. It only says why the request ended.
 - A group is dry when data arrives and finds no free buffer, and not as soon as the last one is taken. That data stays on the connection for the next request.

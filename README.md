@@ -32,17 +32,33 @@ It exits with 0 after a clean run, 1 if there was misuse, 2 for a wrong option, 
 ## What's proved
 These hold for any sequence of operations on the device (src/device.stet, src/ring.stet and src/buffers.stet):
 - After a completion marked final, its request produces nothing more.
-- An open request gets its completion whenever the ring has room, and only ends for a close, a cancel or a dry group.
+- An open request gets its completion whenever it's given data or a close and the ring has room. It only ends for its own close, its own cancel or a dry group.
 - A cancel stops an open request at once, however full the ring is. From then on it can post only its final "canceled".
+- A completion's buffer holds the bytes that were delivered, and they don't change until it's returned. Its offset is the count of bytes that its connection had received before it.
 - A buffer id is only in a second completion if it has been returned since the first.
-- Only a return frees a buffer. A return or a read is refused unless the buffer is marked taken for that same completion.
-- Reaping returns completions in the order they were posted, with none skipped or repeated.
+- Only a return frees a buffer, and it frees no other. A lost buffer stays lost.
+- A return or a read is accepted if the buffer is marked taken for that same completion. Otherwise it's refused, and changes nothing.
+- Reaping returns completions in the order they were posted, with none skipped or repeated. Nothing else takes one out of the ring.
 - The count of free slots is exact, and from 0 to the capacity, even when the counters wrap.
 
-The compiler also checks that a consumer returns each buffer that it reaps, or reports it lost.
+These hold for the way that consumers use it (src/driver.stet):
+- A reap hands over just the completions that left the ring, in order, and marks just their buffers as taken. No other code advances the head or marks a buffer as taken.
+- A consumer returns each buffer that it reaps, or reports it lost.
 
-## What's tested, or checked as it runs
-- That a reap marks just its own buffers as taken is only tested. Concurrent posts, cancels, reaps and returns are compared with a sequential model.
-- The simulated time, the tasks, the options and the report's figures are only tested. So is it that all that's sent arrives, unless it's canceled or its whole group is lost, and that a run is the same in any order of its tasks.
-- That --cancel-at reaches every request and ends every stall at that time is only tested. So is it that every request gets its final completion, and that the "canceled" ones are posted in order, each as soon as there's room.
-- In every run, consumers compare each buffer with the bytes that were sent. A difference would be a bug in the simulator, and stops it.
+The compiler also checks that a run doesn't read the machine's clock or its random numbers.
+
+The proofs say what an operation does if it returns, and don't rule out a panic. Nor do they say when the simulation calls each operation, or with which bytes.
+
+## What's only tested
+Runs with generated options are audited event by event (src/simulation.tests and src/audits/). Nearly all are small, with up to 4 connections of 8 chunks. The audits check that:
+- All that's sent arrives, unless it's canceled or its whole group is lost, and every request gets its final completion.
+- Data is posted as soon as it has arrived and has a request, a buffer and a slot, and no sooner. Each wait for a slot is counted once.
+- Stalled connections get new requests when NOTES.md says, and in that order. No consumer is idle while a completion waits, and each buffer takes just its own time to process.
+- --cancel-at reaches every request and ends every stall at that time, and changes nothing before it. The "canceled" completions are posted in order, each as soon as there's room.
+- Each --misuse comes on its schedule, and one that's refused changes nothing else.
+- Every line of the report, and the exit code, agree with the events.
+
+Concurrent posts, cancels, reaps and returns are compared with a sequential model. A few fixed cases test the trace, the options' limits, the largest sizes, and that a run is the same in any order of its tasks. The audits don't check which of the connections that are waiting for a slot gets it.
+
+## What's checked as it runs
+In every run, consumers compare each buffer with the bytes that were sent. The device checks that a buffer is posted when a reap takes it, and still taken when its consumer reads, returns or loses it. A failure of either would be a bug in the simulator, and stops it.

@@ -76,7 +76,7 @@ pub type Device {
     @connections == old @connections
   }
 
-  // Nothing else posts a completion, or takes one out of the ring.
+  // Only these three post a completion, and only a reap takes one out of the ring.
   claim every pub method except [deliver, close, post_canceled] { @ring.posted == old @ring.posted }
   claim every method except [advance_head] { @ring.reaped == old @ring.reaped }
 
