@@ -251,6 +251,24 @@ test "a leak is reported, and so is the connection that it starves" with scenari
   )
 }
 
+// That run ends at 20.
+test "a cancel after the end changes nothing, even for a starved connection" with scenarios {
+  starving = "{steady} --work 5us --buffers 1 --misuse leak --trace"
+  time = each("21us", "1h")
+  with_tool(() => expect run_command("{starving} --cancel-at {time}") == run_command(starving))
+}
+
+// Each connection has a group of one buffer. Connection 0 loses its buffer at 14 and stalls at 20,
+// and connection 1 has a chunk to come at 30.
+test "a cancel before the end counts a starved connection as canceled" with scenarios {
+  arguments = "{exact} --connections 2 --groups 2 --buffers 1 --chunks 3 --gap 10us --work 4us"
+  with_tool(() => {
+    report = run_command("{arguments} --misuse leak --cancel-at 29us").stdout
+    expect report.contains("0 closed, 2 canceled\nrequests     2: 0 closed, 1 out of buffers")
+    expect report.contains("1: 0.009 ms in all")
+  })
+}
+
 test "other misuse is reported, and changes nothing else" with scenarios {
   (kind, line) = each(
     ("double-return", "returned a buffer that it no longer held: 2 times, first at 0.040 ms"),
