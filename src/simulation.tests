@@ -80,6 +80,11 @@ fn Auditor.is_canceled_by(self, time: Time) -> Bool {
   @options.cancel_at is some(delay) and delay.micros() <= time
 }
 
+fn Auditor.end_time(self) -> Time {
+  (time, _) = @events.last() else panic("every run posts a request")
+  time
+}
+
 // Of the requests that have no final completion yet, the one on the lowest connection.
 fn Auditor.first_unanswered(self) -> RequestId? {
   @groups.keys().filter(request => not @endings.has(request)).min_by(request => request.connection)
@@ -225,9 +230,11 @@ test "whatever the misuse, a connection only starves if its whole group is lost"
   auditor = audit(chosen)
   auditor.expect_settled()
   if at is none and not misuse.has(:leak) { auditor.expect_all_received() }
+
+  was_canceled = auditor.is_canceled_by(auditor.end_time())
   for connection in 0..chosen.connections {
     lost_count = auditor.holders.keys().count(key => key.0 == connection % chosen.groups)
-    expect auditor.finished.has(connection) or (at is none and lost_count == chosen.buffers)
+    expect auditor.finished.has(connection) or (not was_canceled and lost_count == chosen.buffers)
   }
 }
 
@@ -242,17 +249,24 @@ test "misuse that's refused changes nothing else" (
     == audit(Options { ..chosen, misuse: misuse.filter(kind => kind is :leak) }).events
 }
 
-test "a cancel changes nothing before its time, and nothing at all after the end" (
+test "a cancel changes nothing before its time, and stops all unless it's after the end" (
   draw: Draw,
+  misuse: List<Misuse>,
+  misuse_every: Few,
   at: Some,
 ) {
-  whole = audit(draw.options()).events
-  (end, _) = whole[whole.size - 1]
-  cancel_time = each(Int(end) * at / 8, Int(end) + 1)
-  canceled = audit(Options { ..draw.options(), cancel_at: cancel_time * 1us }).events
-  expect canceled.filter(((time, _)) => time < cancel_time)
-    == whole.filter(((time, _)) => time < cancel_time)
-  if cancel_time > end { expect canceled == whole }
+  chosen = Options { ..draw.options(), misuse: each([], misuse), misuse_every }
+  whole = audit(chosen)
+  end = Int(whole.end_time())
+  cancel_time = each(end * at / 8, end, end + 1)
+  canceled = audit(Options { ..chosen, cancel_at: cancel_time * 1us })
+  expect canceled.events.filter(((time, _)) => time < cancel_time)
+    == whole.events.filter(((time, _)) => time < cancel_time)
+  if cancel_time > end {
+    expect canceled.events == whole.events
+  } else {
+    expect canceled.finished.size == chosen.connections
+  }
 }
 
 const crowded = Options {

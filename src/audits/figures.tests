@@ -11,20 +11,28 @@ pub fn report_lines(options: Options, events: [(Time, Event)]) -> List<Text> {
   posted = events.filter_map(((_, event)) => if event is :posted(it) { it } else { none })
   lengths = posted.filter_map(it => if it.outcome is :data(_, _, length) { length } else { none })
   closed = count_ended(posted, :closed)
+  unclosed_count = options.connections - closed
+  cancel = cancel_time(options, end)
   waits = events.count(((_, event)) => event is :found_ring_full(_))
 
   lines: List<Text> = [
     "time         {in_ms(end)}, simulated",
     "received     {with_noun(lengths.sum(), "byte")} in {with_noun(lengths.size, "buffer")}",
     "throughput   {throughput(lengths, Int(end))}",
-    "connections  {closed.with_commas()} closed, {unclosed(options, options.connections - closed)}",
+    "connections  {closed.with_commas()} closed, {unclosed(unclosed_count, cancel)}",
     "requests     {requests(posted)}",
-    "stalls       {stalls(stall_lengths(options, events, end))}",
+    "stalls       {stalls(stall_lengths(events, cancel else end))}",
     "buffers      at most {peak(events, buffers_taken).with_commas()} in use",
     "ring         at most {with_noun(peak(events, slots_taken), "slot")} in use, "
       + "{with_noun(waits, "wait")} for a slot",
   ]
   lines + misuse_lines(events)
+}
+
+// A cancel after the end of the run is no cancel.
+fn cancel_time(options: Options, run_end: Time) -> Time? {
+  time: Time = (try options.cancel_at).micros()
+  if time <= run_end { time } else { none }
 }
 
 fn throughput(lengths: [Int], micros: Int) -> Text {
@@ -34,8 +42,8 @@ fn throughput(lengths: [Int], micros: Int) -> Text {
 }
 
 // A connection that didn't close was canceled, if there was a cancel, and otherwise it starved.
-fn unclosed(options: Options, count: Int) -> Text {
-  if options.cancel_at is not none or count == 0 { return "{count.with_commas()} canceled" }
+fn unclosed(count: Int, cancel: Time?) -> Text {
+  if cancel is not none or count == 0 { return "{count.with_commas()} canceled" }
   "0 canceled, {count.with_commas()} starved by the loss of a whole group"
 }
 
@@ -51,9 +59,8 @@ fn count_ended(posted: [Completion], ending: Ending) -> Int {
   posted.count(it => it.outcome == :final(ending))
 }
 
-// How long each stall lasted: until its data got a buffer, or else until the cancel or the run's
-// end.
-fn stall_lengths(options: Options, events: [(Time, Event)], run_end: Time) -> List<Time> {
+// How long each stall lasted: until its data got a buffer, or else until `end`.
+fn stall_lengths(events: [(Time, Event)], end: Time) -> List<Time> {
   var since = Map<Int, Time>(), lengths = List<Time>()
   for (time, event) in events {
     :posted(Completion { request, outcome }) = event else continue
@@ -63,7 +70,6 @@ fn stall_lengths(options: Options, events: [(Time, Event)], run_end: Time) -> Li
     }
   }
 
-  end: Time = if options.cancel_at is some(delay) { delay.micros() } else { run_end }
   lengths + since.values().map(start => end - start)
 }
 
