@@ -1,7 +1,6 @@
 # Notes
 
 ## Open questions about the spec
-- **Has a run ended once its only connections left are starved?** A cancel after the end changes nothing, but a starved connection is still stalled. Here a later cancel, however late, ends that stall and counts the connection as canceled, so the run lasts until then.
 - **Should one free buffer resume several connections?** Here it does, by the rule for the line below: each "out of buffers" that's read while the buffer is still free brings a new request, and all but one of those find the group dry again. With a large ring and slow consumers, the requests and the time to simulate them grow as the square of the connections. `--connections 4000 --chunks 1 --ring 32768 --work 1ms` posts 643,837 requests.
 
 ## Rules that must always hold
@@ -31,4 +30,4 @@
 - The "canceled" completions are posted in order of connection number, each as soon as there's room. One that finds the ring full at its turn counts as one wait for a slot. Waits that began before the cancel still count.
 - A cancel leaves completions that are already in the ring to be processed. Canceling a request that has ended isn't misuse.
 - Misuse is refused and changes nothing, apart from a leak, whose buffer is never used again. A connection whose whole group is lost is reported as starved, and the run still ends.
-- A run's time is that of its last event.
+- A run's time is that of its last event. A cancel after that changes nothing, even if the run ended with starved connections. An earlier one counts those as canceled.

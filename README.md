@@ -54,7 +54,7 @@ Runs with generated options are audited event by event (src/simulation.tests and
 - All that's sent arrives, unless it's canceled or its whole group is lost, and every request gets its final completion.
 - Data is posted as soon as it has arrived and has a request, a buffer and a slot, and no sooner. Each wait for a slot is counted once.
 - Stalled connections get new requests when NOTES.md says, and in that order. No consumer is idle while a completion waits, and each buffer takes just its own time to process.
-- --cancel-at reaches every request and ends every stall at that time, and changes nothing before it. The "canceled" completions are posted in order, each as soon as there's room.
+- --cancel-at reaches every request and ends every stall at that time, and changes nothing before it, or at all if the run has ended. The "canceled" completions are posted in order, each as soon as there's room.
 - Each --misuse comes on its schedule, and one that's refused changes nothing else.
 - Every line of the report, and the exit code, agree with the events.
 

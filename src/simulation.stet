@@ -41,6 +41,8 @@ fn direct(actor: Actor, options: Options) {
   for connection in 0..options.connections { requests.post(options, connection) }
   if options.cancel_at is some(delay) {
     actor.sleep(delay)
-    requests.cancel_all(actor, options)
+
+    // With nobody else due, the run has already ended, even if it left some connections starved.
+    if Timeline.has_turns_booked() { requests.cancel_all(actor, options) }
   }
 }

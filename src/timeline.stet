@@ -21,6 +21,7 @@ pub shared port Timeline = Schedule {
   pass_turn,
   may_run,
   is_over,
+  has_turns_booked,
   signal,
 }
 
@@ -47,6 +48,9 @@ fn Schedule.now(self) -> Time { @time }
 fn Schedule.signal(self, actor: Int) -> Notify { @signals[actor] }
 
 fn Schedule.is_over(self) -> Bool { @running is none }
+
+// If it has none, nothing more happens unless the running actor makes it.
+fn Schedule.has_turns_booked(self) -> Bool { @turns.peek() is not none }
 
 fn Schedule.may_run(self, actor: Int) -> Bool { @running == actor or @is_over() }
 
