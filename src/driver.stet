@@ -53,11 +53,11 @@ pub fn reap(limit: Size) -> List<Reaped> {
     asked == limit and result.map(reaped => reaped.completion) == completions
   }
 
-  claim every reaped in result { reaped.lease?.loan == reaped.completion.loan() }
+  claim every reaped in result { reaped.lease?.loan == carried_by(reaped.completion) }
 
   // It marks those buffers as taken, and no others.
   claim Nic.mark_taken.calls.map(call => call.args.loan)
-    == result.filter_map(reaped => reaped.completion.loan())
+    == result.filter_map(reaped => carried_by(reaped.completion))
 
   atomic Nic {
     var batch = List<Reaped>()
@@ -66,6 +66,14 @@ pub fn reap(limit: Size) -> List<Reaped> {
     }
 
     batch
+  }
+}
+
+// The claims don't use `Completion.loan`, since a slip in that would change them with the code.
+spec fn carried_by(completion: Completion) -> Loan? {
+  match completion.outcome {
+    :data(loan, _, _) => loan
+    :final(_) => none
   }
 }
 
