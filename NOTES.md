@@ -1,7 +1,8 @@
 # Notes
 
 ## Open questions about the spec
-- **Should one free buffer resume several connections?** Here it does, by the rule for the line below: each "out of buffers" that's read while the buffer is still free brings a new request, and all but one of those find the group dry again. With a large ring and slow consumers, the requests and the time to simulate them grow as the square of the connections. `--connections 4000 --chunks 1 --ring 32768 --work 1ms` posts 643,837 requests.
+- **Should a free ring slot go to the connection that has waited longest?** Here a completion that comes due at the moment of a reap can take the slot first, and the waiter then goes to the back of the line. That can repeat without limit. With `--connections 2 --gap 10us --work 10us --ring 1 --batch 1 --consumers 1 --jitter 0 --cancel-at 5ms`, one connection gets 499 buffers and its twin gets 1. If newcomers waited behind the others, each would get 250. But that would change two of the owner's example reports: 425 waits for a slot would become 530, and in another, 2 stalls would become 1.
+- **Should one free buffer resume several connections?** Here it does, by the rule for the line below: each "out of buffers" that's read while the buffer is still free brings a new request, and all but one of those find the group dry again and go to the back of the line. With a large ring and slow consumers, the requests grow as the square of the connections. `--connections 32000 --chunks 1 --ring 32768 --work 1ms` posts 41 million, and takes over a minute. The alternative is to resume no more connections than there are free buffers. For `--connections 1000 --chunks 20 --ring 1024`, that cuts 1,184,777 requests to 20,979 and the longest stall from 116 ms to 10 ms, at the same throughput. The owner's example reports would stay the same, but others with stalls would change, including the one in README.md.
 
 ## Rules that must always hold
 1. After a completion marked final, its request produces nothing more. Every request gets exactly one.
@@ -21,10 +22,11 @@
 - A chunk that's larger than a buffer is split over several, with a completion for each.
 - A connection has one open request at most. Connection `c` uses group `c` modulo the number of groups.
 - A connection's queue has no limit, and its chunks arrive on schedule however far behind the consumers are. It closes once its last byte has a buffer.
+- Sizes and times vary by whole bytes and microseconds, so one whose jitter comes to less than 1 doesn't vary.
 - The buffer that was returned last is used first.
 - Only processing a buffer takes time, which doesn't depend on its length. A consumer returns each buffer as soon as it has processed it.
 - After a consumer reads an "out of buffers" completion, its connection joins a line for that group. The first in line gets a new request then, if a buffer is free, and at each return.
-- A stall includes any wait for a ring slot along the way. It also ends at the cancel time, even if its connection's final completion is posted or read later, or else at the end of the run.
+- A stall begins when its "out of buffers" is posted, so data that finds both the ring full and its group dry only counts as waiting for a slot. Once begun, a stall includes any wait for a slot. It also ends at the cancel time, even if its connection's final completion is posted or read later, or else at the end of the run.
 - A connection that's stalled with no open request at the cancel gets no further completion, and counts as canceled. Its trace line shows the cancel time.
 - A cancel stops every open request at once, however full the ring is. Data that has no buffer by then is never delivered, even if it arrives at that very time. A connection whose "closed" hasn't been posted by then counts as canceled alone.
 - The "canceled" completions are posted in order of connection number, each as soon as there's room. One that finds the ring full at its turn counts as one wait for a slot. Waits that began before the cancel still count.

@@ -18,7 +18,7 @@ Time is simulated, to the microsecond. The report measures the design and not yo
     ring         at most 4 slots in use, 0 waits for a slot
     misuse       none
 
-A *stall* lasts from when data finds its group dry until that data gets a buffer, or until the cancel time. The total adds up the stalls of all connections.
+A *stall* lasts from when data finds its group dry until that data gets a buffer, or until the cancel time. The total adds up the stalls of all connections. Data only looks for a buffer once the ring has a slot for it, so a small ring can hide a shortage of buffers. Read the stalls together with the waits for a slot.
 
     tmp/main --ring 2 --ring-start 65535 --work 60us     # a crowded ring, whose counters wrap at once
     tmp/main --cancel-at 10ms                            # cancel every request partway through
@@ -27,7 +27,9 @@ A *stall* lasts from when data finds its group dry until that data gets a buffer
 
 In a trace, request 0.2 is connection 0's second request, and buffer 0.5 is id 5 in group 0.
 
-It exits with 0 after a clean run, 1 if there was misuse, 2 for a wrong option, and 102 if the run doesn't fit in memory. A million completions take about 2 s, and each connection needs about 3 KB.
+It exits with 0 after a clean run, 1 if there was misuse, 2 for a wrong option, and 101 if its output can't be written.
+
+A million completions take about 2 s. Each connection needs about 3 KB, or more if it's waiting with a large chunk. Each buffer of every group needs about 50 bytes even if it's never used. A run that doesn't fit in memory exits with 102, or is killed by the system.
 
 ## What's proved
 These hold for any sequence of operations on the device (src/device.stet, src/ring.stet and src/buffers.stet):
@@ -43,11 +45,11 @@ These hold for any sequence of operations on the device (src/device.stet, src/ri
 
 These hold for the way that consumers use it (src/driver.stet):
 - A reap hands over just the completions that left the ring, in order, and marks just their buffers as taken. No other code advances the head or marks a buffer as taken.
-- A consumer returns each buffer that it reaps, or reports it lost.
+- A consumer returns each buffer that it reaps, or tells the device that it's lost. That the report then shows the loss is only tested.
 
 The compiler also checks that a run doesn't read the machine's clock or its random numbers.
 
-The proofs say what an operation does if it returns, and don't rule out a panic. Nor do they say when the simulation calls each operation, or with which bytes.
+The proofs say what an operation does if it returns, and don't rule out a panic. Nor do they say when the simulation calls each operation, from which task, or with which bytes.
 
 ## What's only tested
 Runs with generated options are audited event by event (src/simulation.tests and src/audits/). Nearly all are small, with up to 4 connections of 8 chunks. The audits check that:
@@ -58,7 +60,7 @@ Runs with generated options are audited event by event (src/simulation.tests and
 - Each --misuse comes on its schedule, and one that's refused changes nothing else.
 - Every line of the report, and the exit code, agree with the events.
 
-Concurrent posts, cancels, reaps and returns are compared with a sequential model. A few fixed cases test the trace, the options' limits, the largest sizes, and that a run is the same in any order of its tasks. The audits don't check which of the connections that are waiting for a slot gets it.
+Concurrent posts, cancels, reaps and returns are compared with a sequential model. A few fixed cases test the trace, the options' limits, the largest sizes, and that a run is the same in any order of its tasks. The audits don't check which of the connections that are waiting for a slot gets it, and one can be passed over for most of a run (see NOTES.md).
 
 ## What's checked as it runs
 In every run, consumers compare each buffer with the bytes that were sent. The device checks that a buffer is posted when a reap takes it, and still taken when its consumer reads, returns or loses it. A failure of either would be a bug in the simulator, and stops it.

@@ -51,8 +51,8 @@ pub fn stall(options: Options, connection: Int) {
   resume_one(options, group)
 }
 
-// Call this for each buffer that's returned. It's one for one, since the rest would only stall
-// again.
+// Call this for each buffer that's returned, and each connection that joins the line. It sets no
+// buffer aside, so several calls can resume connections for the same one.
 pub fn resume_one(options: Options, group: Int) {
   if not Nic.is_dry(group) and Stalled.pop(group) is some(connection) { post(options, connection) }
 }
