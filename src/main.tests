@@ -67,6 +67,98 @@ test "a full ring holds data up, and isn't a stall" with scenarios {
   )
 }
 
+test "twins that compete for one slot get the same share" with scenarios {
+  arguments = "--connections 2 --gap 10us --work 10us --ring 1 --batch 1 --cancel-at 5ms"
+  report = """
+    time         5.010 ms, simulated
+    received     512,000 bytes in 500 buffers
+    throughput   102.20 MB/s, 99,800 buffers/s
+    connections  0 closed, 2 canceled
+    requests     2: 0 closed, 0 out of buffers, 2 canceled
+    stalls       none
+    buffers      at most 2 in use
+    ring         at most 1 slot in use, 503 waits for a slot
+    misuse       none
+    """
+  with_tool(() => {
+    expect run_command("{exact} {arguments}") == printed(report)
+    events = run_command("{exact} {arguments} --trace").stdout
+    for connection in 0..2 {
+      expect events.count("request {connection}.1 completes: buffer") == 250
+    }
+  })
+}
+
+// At 20 and at 30 the ring has a free slot, but the other connection is already waiting for it.
+test "a completion that comes due at a reap waits behind those in line" with scenarios {
+  arguments = "--connections 2 --chunks 3 --gap 10us --work 10us --ring 1 --batch 1 --trace"
+  report = """
+           0 us  request 0.1 is posted for group 0
+           0 us  request 1.1 is posted for group 0
+          10 us  request 0.1 completes: buffer 0.0, length 1024
+          10 us  connection 1 waits for a slot in the ring
+          10 us  consumer 0 reaps 1
+          10 us  request 1.1 completes: buffer 0.1, length 1024
+          20 us  connection 0 waits for a slot in the ring
+          20 us  consumer 0 has processed buffer 0.0
+          20 us  consumer 0 returns buffer 0.0
+          20 us  consumer 0 reaps 1
+          20 us  connection 1 waits for a slot in the ring
+          20 us  request 0.1 completes: buffer 0.0, length 1024
+          30 us  consumer 0 has processed buffer 0.1
+          30 us  consumer 0 returns buffer 0.1
+          30 us  consumer 0 reaps 1
+          30 us  connection 0 waits for a slot in the ring
+          30 us  request 1.1 completes: buffer 0.1, length 1024
+          30 us  connection 1 waits for a slot in the ring
+          40 us  consumer 0 has processed buffer 0.0
+          40 us  consumer 0 returns buffer 0.0
+          40 us  consumer 0 reaps 1
+          40 us  request 0.1 completes: buffer 0.0, length 1024
+          40 us  connection 0 waits for a slot in the ring
+          50 us  consumer 0 has processed buffer 0.1
+          50 us  consumer 0 returns buffer 0.1
+          50 us  consumer 0 reaps 1
+          50 us  request 1.1 completes: buffer 0.1, length 1024
+          50 us  connection 1 waits for a slot in the ring
+          60 us  consumer 0 has processed buffer 0.0
+          60 us  consumer 0 returns buffer 0.0
+          60 us  consumer 0 reaps 1
+          60 us  request 0.1 completes: FINAL, closed
+          70 us  consumer 0 has processed buffer 0.1
+          70 us  consumer 0 returns buffer 0.1
+          70 us  consumer 0 reaps 1
+          70 us  request 1.1 completes: FINAL, closed
+          70 us  consumer 0 reaps 1
+    time         0.070 ms, simulated
+    received     6,144 bytes in 6 buffers
+    throughput   87.77 MB/s, 85,714 buffers/s
+    connections  2 closed, 0 canceled
+    requests     2: 2 closed, 0 out of buffers, 0 canceled
+    stalls       none
+    buffers      at most 2 in use
+    ring         at most 1 slot in use, 7 waits for a slot
+    misuse       none
+    """
+  with_tool(() => expect run_command("{exact} {arguments}") == printed(report))
+}
+
+test "each piece of a split chunk takes a turn of its own" with scenarios {
+  arguments = "--connections 3 --chunks 2 --chunk-size 5000 --gap 10us --work 100us --ring 2 --batch 2 --cancel-at 650us"
+  report = """
+    time         1.010 ms, simulated
+    received     17,048 bytes in 10 buffers
+    throughput   16.88 MB/s, 9,900 buffers/s
+    connections  0 closed, 3 canceled
+    requests     3: 0 closed, 0 out of buffers, 3 canceled
+    stalls       none
+    buffers      at most 4 in use
+    ring         at most 2 slots in use, 12 waits for a slot
+    misuse       none
+    """
+  with_tool(() => expect run_command("{exact} {arguments}") == printed(report))
+}
+
 // Only the chunks at 10 and 20 come before the cancel.
 test "a cancel ends the request, and what was posted is still processed" with scenarios {
   with_tool(
@@ -94,7 +186,7 @@ test "a cancel stops every request at once, however crowded the ring is" with sc
     requests     200: 0 closed, 0 out of buffers, 200 canceled
     stalls       none
     buffers      at most 40 in use
-    ring         at most 32 slots in use, 425 waits for a slot
+    ring         at most 32 slots in use, 530 waits for a slot
     misuse       none
     """
   with_tool(() => expect run_command("{exact} {arguments}") == printed(report))
@@ -211,9 +303,9 @@ test "a stall ends at the cancel, though its final completion is read later" wit
   with_tool(() => expect run_command("{exact} {arguments}") == printed(report))
 }
 
-// Connection 1 stalls at 10, and at 115 its second request is waiting for a slot. Connection 0
-// stalls at 110.
-test "a stall ends at the cancel, though its final completion is posted later" with scenarios {
+// Connection 1 stalls at 10. At 110, connection 0 is ahead of it for a slot and takes the buffer.
+// Connection 0's last chunk then waits its turn until the cancel, so it never stalls.
+test "a stall goes on if other data takes the buffer first, and ends at the cancel" with scenarios {
   arguments = "--connections 2 --chunks 3 --gap 10us --buffers 1 --ring 1 --batch 1 --work 100us --cancel-at 115us"
   report = """
     time         0.210 ms, simulated
@@ -221,9 +313,9 @@ test "a stall ends at the cancel, though its final completion is posted later" w
     throughput   9.75 MB/s, 9,523 buffers/s
     connections  0 closed, 2 canceled
     requests     3: 0 closed, 2 out of buffers, 1 canceled
-    stalls       2: 0.110 ms in all, longest 0.105 ms
+    stalls       1: 0.105 ms in all, longest 0.105 ms
     buffers      at most 1 in use
-    ring         at most 1 slot in use, 4 waits for a slot
+    ring         at most 1 slot in use, 5 waits for a slot
     misuse       none
     """
   with_tool(() => expect run_command("{exact} {arguments}") == printed(report))
