@@ -5,6 +5,9 @@ import ./options { Jitter, Options }
 pub type Few = Int where 1 <= it <= 4
 pub type Some = Int where 0 <= it <= 8
 
+// Enough connections to form long lines.
+pub type Crowd = Int where 5 <= it <= 16
+
 pub data Draw {
   connections: Few,
   chunks: Some,

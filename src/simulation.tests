@@ -4,7 +4,7 @@ import ./audits/consumers
 import ./audits/deliveries
 import ./audits/figures
 import ./completion { Completion, Ending, Loan, RequestId }
-import ./draws { Draw, Few, Some }
+import ./draws { Crowd, Draw, Few, Some }
 import ./journal { Event, Journal }
 import ./misuse { Misuse }
 import ./report { Report }
@@ -57,7 +57,7 @@ Auditor is Journal {
         expect @finished.add(connection)
       }
       :posted(completion) => @check_posted(completion)
-      :found_ring_full(_) => expect @ring.size == @options.ring
+      :found_ring_full(_) => {}  // The audit of deliveries follows the line for a slot.
       :reaped(consumer, batch) => @check_reaped(consumer, batch)
       :processed(consumer, loan, length) => {
         expect @holders.get((loan.group, loan.id)) == :consumer(consumer)
@@ -267,6 +267,26 @@ test "a cancel changes nothing before its time, and stops all unless it's after 
   } else {
     expect canceled.finished.size == chosen.connections
   }
+}
+
+// It takes long lines, and several reaps in one microsecond, to tell most wrong orders from the
+// right one.
+test "a crowd takes fair turns" (
+  draw: Draw,
+  connections: Crowd,
+  misuse: List<Misuse>,
+  misuse_every: Few,
+  at: Some,
+) {
+  auditor = audit(Options {
+    ..draw.options(),
+    connections,
+    misuse: each([], misuse),
+    misuse_every,
+    cancel_at: each(none, at * 5us),
+  })
+
+  auditor.expect_settled()
 }
 
 const crowded = Options {

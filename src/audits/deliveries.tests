@@ -1,5 +1,5 @@
 // Audits when each connection's completions are posted: never before their data has arrived, and
-// never later than a request and a slot allow.
+// never later than a request and their turn for a slot allow.
 import ../completion { Completion }
 import ../journal { Event }
 import ../options { Options }
@@ -26,18 +26,25 @@ fn pieces_sent(options: Options, connection: Int) -> Deque<Piece> {
 }
 
 type Network {
-  unposted: List<Deque<Piece>>,  // By connection.
   free_slots: Int,
+
+  // These are by connection.
+  unposted: List<Deque<Piece>>,
+  ready_since: List<Time>,  // When it last got a request or posted a completion.
+
+  // Of the completions posted so far, the latest time that one came due.
+  latest_served: Time = 0,
 
   // These hold connections.
   open: Set<Int> = Set(),
   canceled: Set<Int> = Set(),  // Their final completions have yet to be posted.
-  waiting: Set<Int> = Set(),   // They've been counted as waiting for a slot.
+  waiting: List<Int> = [],     // They've been counted as waiting for a slot, in this order.
 }
 
 pub fn expect_on_time(options: Options, events: [(Time, Event)]) {
   unposted = List.filled_by(options.connections, connection => pieces_sent(options, connection))
-  var network = Network { unposted, free_slots: options.ring }, previous: Time = 0
+  ready_since = List.filled(options.connections, Time(0))
+  var network = Network { free_slots: options.ring, unposted, ready_since }, previous: Time = 0
   for (time, event) in events {
     if previous < time { network.expect_nothing_due_before(time) }
     network.follow(time, event)
@@ -45,17 +52,20 @@ pub fn expect_on_time(options: Options, events: [(Time, Event)]) {
   }
 }
 
-// Whether it has data to post by then, or else has posted it all and can close.
-fn Network.is_due(self, connection: Int, time: Time) -> Bool {
-  piece = @unposted[connection].first() else return true
-  piece.arrival <= time
+// When an open request has its next data to post, or else has posted it all and can close.
+fn Network.due_time(self, connection: Int) -> Time {
+  piece = @unposted[connection].first() else return @ready_since[connection]
+  max(piece.arrival, @ready_since[connection])
 }
 
 // Only a full ring can hold up a completion that's due, and that's counted as a wait.
 fn Network.expect_nothing_due_before(self, time: Time) {
   expect @waiting.is_empty() or @free_slots == 0
   for connection in @open {
-    expect @waiting.has(connection) or not @is_due(connection, time - 1)
+    expect @waiting.has(connection) or time <= @due_time(connection)
+
+    // Whatever the rule for the line, none should be left waiting once a later one has had a slot.
+    expect @latest_served <= @due_time(connection)
   }
 
   if @canceled.keys().min() is some(first) { expect @waiting.has(first) }
@@ -63,20 +73,39 @@ fn Network.expect_nothing_due_before(self, time: Time) {
 
 fn Network.follow(edit self, time: Time, event: Event) {
   match event {
-    :requested(request, _) => expect @open.add(request.connection)
+    :requested(request, _) => {
+      expect @open.add(request.connection)
+      @ready_since[request.connection] = time
+    }
     :canceled(request) => {
       expect @open.swap_remove(request.connection)
       @canceled.add(request.connection)
-      _ = @waiting.swap_remove(request.connection)
+      @waiting.clear()
     }
     :found_ring_full(connection) => {
-      expect @canceled.has(connection) or (@open.has(connection) and @is_due(connection, time))
-      expect @waiting.add(connection)
+      expect @canceled.has(connection) or (@open.has(connection) and @due_time(connection) == time)
+      expect @free_slots <= @waiting.size and not @waiting.has(connection)
+      @waiting.push(connection)
     }
-    :posted(completion) => @check_posted(time, completion)
+    :posted(completion) => {
+      @check_turn(time, completion.request.connection)
+      @check_posted(time, completion)
+    }
     :reaped(_, batch) => @free_slots += batch.size
     :gave_up(_) | :processed(_, _, _) | :returned(_, _) | :lost(_, _) | :refused(_) => {}
   }
+}
+
+// A completion is either first in line, or didn't wait and leaves a slot for each that does.
+fn Network.check_turn(edit self, time: Time, connection: Int) {
+  if @waiting.has(connection) {
+    expect @waiting.remove(0) == connection
+  } else {
+    expect @free_slots > @waiting.size
+  }
+
+  if @open.has(connection) { @latest_served = max(@latest_served, @due_time(connection)) }
+  @ready_since[connection] = time
 }
 
 fn Network.check_posted(edit self, time: Time, completion: Completion) {
@@ -91,6 +120,5 @@ fn Network.check_posted(edit self, time: Time, completion: Completion) {
   }
 
   if completion.is_final() { _ = @open.swap_remove(connection) }
-  _ = @waiting.swap_remove(connection)
   @free_slots -= 1
 }
