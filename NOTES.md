@@ -1,7 +1,6 @@
 # Notes
 
 ## Open questions about the spec
-- **Should a free ring slot go to the connection that has waited longest?** Here a completion that comes due at the moment of a reap can take the slot first, and the waiter then goes to the back of the line. That can repeat without limit. With `--connections 2 --gap 10us --work 10us --ring 1 --batch 1 --consumers 1 --jitter 0 --cancel-at 5ms`, one connection gets 499 buffers and its twin gets 1. If newcomers waited behind the others, each would get 250. But that would change two of the owner's example reports: 425 waits for a slot would become 530, and in another, 2 stalls would become 1.
 - **Should one free buffer resume several connections?** Here it does, by the rule for the line below: each "out of buffers" that's read while the buffer is still free brings a new request, and all but one of those find the group dry again and go to the back of the line. With a large ring and slow consumers, the requests grow as the square of the connections. `--connections 32000 --chunks 1 --ring 32768 --work 1ms` posts 41 million, and takes over a minute. The alternative is to resume no more connections than there are free buffers. For `--connections 1000 --chunks 20 --ring 1024`, that cuts 1,184,777 requests to 20,979 and the longest stall from 116 ms to 10 ms, at the same throughput. The owner's example reports would stay the same, but others with stalls would change, including the one in README.md.
 
 ## Rules that must always hold
@@ -13,10 +12,14 @@
 6. Consumers get the bytes that were sent, with none missing, repeated or changed, unless the run reports why it stopped early.
 7. The same options always give the same report.
 8. From the cancel time on, no request posts anything but its final "canceled", and no stall goes on.
+9. A completion never loses a slot to one that came due after it.
 
 ## Other rules
 - Data is posted as soon as it has arrived and has a request, a buffer and a slot. An idle consumer reaps it at once, and reads its batch in order.
 - A full ring makes a completion wait for a slot, and ends no request.
+- Completions that wait for a slot form one line, in the order in which they began to wait. They're posted in that order, each as soon as there's room, and none loses its place.
+- A completion that comes due is posted at once if the ring has more free slots than there are completions in that line. Otherwise it joins the back and counts as one wait, even if it's posted later in the same microsecond.
+- Each piece of a split chunk, and each final completion, takes a turn of its own. It comes due no sooner than its connection's previous completion is posted.
 - A final completion carries no data. It only says why the request ended.
 - A group is dry when data arrives and finds no free buffer, and not as soon as the last one is taken. That data stays on the connection for the next request.
 - A chunk that's larger than a buffer is split over several, with a completion for each.
@@ -29,7 +32,7 @@
 - A stall begins when its "out of buffers" is posted, so data that finds both the ring full and its group dry only counts as waiting for a slot. Once begun, a stall includes any wait for a slot. It also ends at the cancel time, even if its connection's final completion is posted or read later, or else at the end of the run.
 - A connection that's stalled with no open request at the cancel gets no further completion, and counts as canceled. Its trace line shows the cancel time.
 - A cancel stops every open request at once, however full the ring is. Data that has no buffer by then is never delivered, even if it arrives at that very time. A connection whose "closed" hasn't been posted by then counts as canceled alone.
-- The "canceled" completions are posted in order of connection number, each as soon as there's room. One that finds the ring full at its turn counts as one wait for a slot. Waits that began before the cancel still count.
+- A cancel empties the line for a slot. The "canceled" completions are then posted in order of connection number, each as soon as there's room. One that finds the ring full at its turn counts as one wait for a slot. Waits that began before the cancel still count.
 - A cancel leaves completions that are already in the ring to be processed. Canceling a request that has ended isn't misuse.
 - Misuse is refused and changes nothing, apart from a leak, whose buffer is never used again. A connection whose whole group is lost is reported as starved, and the run still ends.
 - A run's time is that of its last event. A cancel after that changes nothing, even if the run ended with starved connections. An earlier one counts those as canceled.

@@ -52,15 +52,16 @@ The compiler also checks that a run doesn't read the machine's clock or its rand
 The proofs say what an operation does if it returns, and don't rule out a panic. Nor do they say when the simulation calls each operation, from which task, or with which bytes.
 
 ## What's only tested
-Runs with generated options are audited event by event (src/simulation.tests and src/audits/). Nearly all are small, with up to 4 connections of 8 chunks. The audits check that:
+Runs with generated options are audited event by event (src/simulation.tests and src/audits/). Nearly all are small, with up to 16 connections of 8 chunks. The audits check that:
 - All that's sent arrives, unless it's canceled or its whole group is lost, and every request gets its final completion.
 - Data is posted as soon as it has arrived and has a request, a buffer and a slot, and no sooner. Each wait for a slot is counted once.
+- Completions that wait for a slot are posted in the order that they began to wait, and none loses a slot to one that came due after it.
 - Stalled connections get new requests when NOTES.md says, and in that order. No consumer is idle while a completion waits, and each buffer takes just its own time to process.
 - --cancel-at reaches every request and ends every stall at that time, and changes nothing before it, or at all if the run has ended. The "canceled" completions are posted in order, each as soon as there's room.
 - Each --misuse comes on its schedule, and one that's refused changes nothing else.
 - Every line of the report, and the exit code, agree with the events.
 
-Concurrent posts, cancels, reaps and returns are compared with a sequential model. A few fixed cases test the trace, the options' limits, the largest sizes, and that a run is the same in any order of its tasks. The audits don't check which of the connections that are waiting for a slot gets it, and one can be passed over for most of a run (see NOTES.md).
+Concurrent posts, cancels, reaps and returns are compared with a sequential model. A few fixed cases test the trace, the options' limits, the largest sizes, and that a run is the same in any order of its tasks.
 
 ## What's checked as it runs
-In every run, consumers compare each buffer with the bytes that were sent. The device checks that a buffer is posted when a reap takes it, and still taken when its consumer reads, returns or loses it. A failure of either would be a bug in the simulator, and stops it.
+In every run, consumers compare each buffer with the bytes that were sent. The device checks that a buffer is posted when a reap takes it, and still taken when its consumer reads, returns or loses it. A completion has to find a free slot when its turn comes. A failure of any of these would be a bug in the simulator, and stops it.

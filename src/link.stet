@@ -1,10 +1,8 @@
 // The network's side: a task for each connection, which turns its chunks into completions.
-import ./completion { Completion }
-import ./device { Attempt }
 import ./driver { Nic }
-import ./journal { record }
 import ./options { Options }
-import ./timeline { Actor, Time, Timeline }
+import ./slots { post_in_turn }
+import ./timeline { Actor, Time }
 import ./traffic { Dice, stream_bytes }
 
 // Chunks arrive on their own schedule. Those that can't be delivered yet queue on the connection,
@@ -19,35 +17,18 @@ pub fn run(actor: Actor, options: Options, connection: Int) {
       if not wait_for_request(actor, connection) { return }
 
       bytes = stream_bytes(connection, offset, min(chunk_end - offset, options.buffer_size))
-      posted = post_when_room(actor, connection, () => Nic.deliver(connection, bytes))
+      posted = post_in_turn(actor, connection, () => Nic.deliver(connection, bytes))
       if posted?.outcome is some(:data(_, _, length)) { offset += length }
     }
   }
 
   // A cancel at time 0 has to go first, though a connection with no chunks hasn't slept yet.
   if options.cancel_at == 0s { actor.sleep_until(0) }
-  _ = post_when_room(actor, connection, () => Nic.close(connection))
+  if not wait_for_request(actor, connection) { return }
+  _ = post_in_turn(actor, connection, () => Nic.close(connection))
 }
 
 // Returns false if the connection never gets another request.
 fn wait_for_request(actor: Actor, connection: Int) -> Bool {
   Nic.open_request(connection) is not none or actor.wait_for(:request(connection))
-}
-
-// Repeats the attempt until the ring has room for it. Returns none if it has no request to act on.
-pub fn post_when_room(actor: Actor, connection: Int, attempt: fn() -> Attempt) -> Completion? {
-  var outcome = attempt()
-  if outcome is :ring_full { record(:found_ring_full(connection)) }
-  while outcome is :ring_full {
-    if not actor.wait_for(:free_slot) { panic("consumers empty the ring before a run ends") }
-    outcome = attempt()
-  }
-
-  // A reap wakes only one waiter, so each passes the wake on, even if it had nothing to post.
-  if Nic.free_slots() > 0 { Timeline.wake_one(:free_slot) }
-
-  :posted(completion) = outcome else return none
-  record(:posted(completion))
-  Timeline.wake_one(:completion)
-  completion
 }

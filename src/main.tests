@@ -321,6 +321,24 @@ test "a stall goes on if other data takes the buffer first, and ends at the canc
   with_tool(() => expect run_command("{exact} {arguments}") == printed(report))
 }
 
+// Connection 1 stalls at 10, and at 115 its second request is waiting for a slot. Connection 0
+// stalls at 110.
+test "a stall ends at the cancel, though its final completion is posted later" with scenarios {
+  arguments = "--connections 3 --chunks 3 --gap 10us --buffers 1 --ring 1 --batch 1 --work 100us --cancel-at 115us"
+  report = """
+    time         0.210 ms, simulated
+    received     2,048 bytes in 2 buffers
+    throughput   9.75 MB/s, 9,523 buffers/s
+    connections  0 closed, 3 canceled
+    requests     4: 0 closed, 2 out of buffers, 2 canceled
+    stalls       2: 0.110 ms in all, longest 0.105 ms
+    buffers      at most 1 in use
+    ring         at most 1 slot in use, 7 waits for a slot
+    misuse       none
+    """
+  with_tool(() => expect run_command("{exact} {arguments}") == printed(report))
+}
+
 test "a cancel after the end changes nothing" with scenarios {
   with_tool(() => expect run_command("{steady} --cancel-at 1h") == run_command(steady))
 }

@@ -2,9 +2,9 @@
 // and gets a new request once there's a buffer for it.
 import ./driver { Nic }
 import ./journal { record }
-import ./link
 import ./mistakes
 import ./options { Options }
+import ./slots { SlotLine, post_in_turn }
 import ./timeline { Actor, Timeline }
 
 pub shared port Stalled = StalledConnections { push, pop, stop }
@@ -59,18 +59,20 @@ pub fn resume_one(options: Options, group: Int) {
 
 // Every request is canceled before any waits for a slot, since other actors run during that wait.
 pub fn cancel_all(actor: Actor, options: Options) {
-  var stalled = Set.of(Stalled.stop())
+  SlotLine.clear()
+  var stalled = Set.of(Stalled.stop()), canceled = List<Int>()
   for connection in 0..options.connections {
     if Nic.open_request(connection) is some(request) {
       Nic.cancel(request)
       record(:canceled(request))
+      canceled.push(connection)
     } else if Nic.is_out_of_buffers(connection) {
       stalled.add(connection)  // It only joins its line once a consumer has read that.
     }
   }
 
   for connection in stalled { record(:gave_up(connection)) }
-  for connection in 0..options.connections {
-    _ = link.post_when_room(actor, connection, () => Nic.post_canceled(connection))
+  for connection in canceled {
+    _ = post_in_turn(actor, connection, () => Nic.post_canceled(connection))
   }
 }

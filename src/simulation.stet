@@ -7,6 +7,7 @@ import ./link
 import ./mistakes { ChanceCounts, Chances }
 import ./options { Options }
 import ./requests { Stalled, StalledConnections }
+import ./slots { SlotLine, Tickets }
 import ./timeline { Actor, Schedule, Timeline }
 
 // Runs until nothing more can happen, and tells the Journal all that does.
@@ -18,6 +19,7 @@ pub fn run(options: Options) {
   actor_count = 1 + options.consumers + options.connections
   with Nic = Device(options.layout()),
       Timeline = Schedule(actor_count),
+      SlotLine = Tickets(),
       Stalled = StalledConnections(),
       Chances = ChanceCounts() {
     tasks.each_index(

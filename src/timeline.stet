@@ -13,6 +13,11 @@ data Turn { time: Time, booking: Int, actor: Int }
 
 fn is_sooner(a: Turn, b: Turn) -> Bool { (a.time, a.booking) < (b.time, b.booking) }
 
+// The lowest rank is woken first. Equal ranks go in the order they began to wait.
+data Waiter { rank: Int, booking: Int, actor: Int }
+
+fn is_ahead(a: Waiter, b: Waiter) -> Bool { (a.rank, a.booking) < (b.rank, b.booking) }
+
 pub shared port Timeline = Schedule {
   now,
   book,
@@ -30,7 +35,7 @@ pub type Schedule {
   time: Time = 0,
   booking_count: Int = 0,
   turns: Heap<Turn> = Heap(),
-  lines: Map<Topic, Deque<Int>> = Map(),
+  lines: Map<Topic, Heap<Waiter>> = Map(),
 
   // It's none once nobody is due, which is the end of the run.
   running: Int? = 0,
@@ -60,15 +65,17 @@ fn Schedule.book(edit self, actor: Int, time: Time) {
   @turns.push(Turn { time: max(time, @time), booking: @booking_count, actor }, is_sooner)
 }
 
-fn Schedule.join_line(edit self, actor: Int, topic: Topic) {
-  @lines.get_or_insert(topic, Deque()).push_back(actor)
+fn Schedule.join_line(edit self, actor: Int, topic: Topic, rank: Int) {
+  @booking_count += 1
+  @lines.get_or_insert(topic, Heap())
+    .push(Waiter { rank, booking: @booking_count, actor }, is_ahead)
 }
 
-// Makes the actor that has waited longest for the topic due now, if there is one.
+// Makes the first actor in the topic's line due now, if there is one.
 fn Schedule.wake_one(edit self, topic: Topic) {
   edit line = @lines.get(topic) else return
-  actor = line.pop_front() else return
-  @book(actor, @time)
+  waiter = line.pop(is_ahead) else return
+  @book(waiter.actor, @time)
 }
 
 fn Schedule.pass_turn(edit self) {
@@ -109,8 +116,9 @@ pub fn Actor.sleep_until(self, time: Time) {
 pub fn Actor.sleep(self, duration: Duration) { @sleep_until(Timeline.now() + duration.micros()) }
 
 // Returns false if nobody is left to wake it. The run is then over, and the actor has to return.
-pub fn Actor.wait_for(self, topic: Topic) -> Bool {
-  Timeline.join_line(@number, topic)
+// One that was woken too soon can get its place back by giving the same rank.
+pub fn Actor.wait_for(self, topic: Topic, rank: Int = 0) -> Bool {
+  Timeline.join_line(@number, topic, rank)
   Timeline.pass_turn()
   @wait_for_turn()
   not Timeline.is_over()

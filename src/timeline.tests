@@ -49,3 +49,14 @@ test "a wake goes to the longest waiter, and the end of the run releases the res
 
   expect Diary.all() == ["5 actor 0 true", "10 actor 1 false"]
 }
+
+test "a lower rank is woken first, even if it began to wait later" {
+  run_three((number, actor) => if number < 2 {
+    was_woken = actor.wait_for(:free_slot, rank: 1 - number)
+    note("actor {number} {was_woken}")
+  } else {
+    Timeline.wake_one(:free_slot)
+  })
+
+  expect Diary.all() == ["0 actor 1 true", "0 actor 0 false"]
+}
