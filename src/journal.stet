@@ -8,7 +8,7 @@ pub type Event =
   | canceled(RequestId)       // Its final completion may be posted later.
   | gave_up(connection: Int)  // It was stalled at the cancel, so it had no request to cancel.
   | posted(Completion)
-  | found_ring_full(connection: Int)
+  | joined_slot_line(connection: Int)
   | reaped(consumer: Int, batch: List<Completion>)
   | processed(consumer: Int, loan: Loan, length: Int)
   | returned(consumer: Int, loan: Loan)

@@ -23,7 +23,7 @@ pub type Report {
   given_up_count: Int = 0,
   slots_in_use: Gauge = Gauge {},
   buffers_in_use: Gauge = Gauge {},
-  full_ring_waits: Int = 0,
+  slot_waits: Int = 0,
   misuse: Map<Misuse, Incidents> = Map(),
   starved_count: Int = 0,
 
@@ -47,7 +47,7 @@ pub fn Report.add(edit self, time: Time, event: Event) {
       @end_stall(connection)
     }
     :posted(completion) => @add_posted(completion)
-    :found_ring_full(_) => @full_ring_waits += 1
+    :joined_slot_line(_) => @slot_waits += 1
     :reaped(_, batch) => @slots_in_use.add(-batch.size)
     :processed(_, _, length) => {
       @bytes += length
@@ -145,7 +145,7 @@ fn Report.stalls(self) -> Text {
 }
 
 fn Report.ring(self) -> Text {
-  "at most {counted(@slots_in_use.peak, "slot")} in use, {counted(@full_ring_waits, "wait")} for a slot"
+  "at most {counted(@slots_in_use.peak, "slot")} in use, {counted(@slot_waits, "wait")} for a slot"
 }
 
 fn Incidents.text(self, kind: Misuse) -> Text {

@@ -15,7 +15,7 @@ test "a stall goes on through a request that finds the group dry again" {
     3,
     each(Outcome.data(Loan { group: 0, id: 0, round: 1 }, 0, 5), :final(:canceled)),
   )
-  report.add(500, :found_ring_full(1))
+  report.add(500, :joined_slot_line(1))
   report.finish()
   expect report.stalls() == "1: 0.060 ms in all, longest 0.060 ms"
   expect report.starved_count == 0
@@ -24,7 +24,7 @@ test "a stall goes on through a request that finds the group dry again" {
 test "a starved connection's stall lasts until the run ends" {
   var report = Report()
   report.add_request(10, 1, :final(:out_of_buffers))
-  report.add(2500, :found_ring_full(1))
+  report.add(2500, :joined_slot_line(1))
   report.finish()
   expect report.stalls() == "1: 2.490 ms in all, longest 2.490 ms"
   expect report.starved_count == 1

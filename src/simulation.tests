@@ -57,7 +57,7 @@ Auditor is Journal {
         expect @finished.add(connection)
       }
       :posted(completion) => @check_posted(completion)
-      :found_ring_full(_) => {}  // The audit of deliveries follows the line for a slot.
+      :joined_slot_line(_) => {}  // The audit of deliveries follows the line for a slot.
       :reaped(consumer, batch) => @check_reaped(consumer, batch)
       :processed(consumer, loan, length) => {
         expect @holders.get((loan.group, loan.id)) == :consumer(consumer)
@@ -99,7 +99,7 @@ fn Auditor.check_cancel(self, time: Time, event: Event) {
     if is_canceled { expect @first_unanswered() == completion.request }
   }
 
-  if is_canceled and event is :found_ring_full(connection) {
+  if is_canceled and event is :joined_slot_line(connection) {
     expect @first_unanswered()?.connection == connection
     expect @events.count(((at, other)) => other == event and @is_canceled_by(at)) == 1
   }
@@ -303,7 +303,7 @@ test "a run is the same in every order of its tasks" with Journal = Auditor { op
   always(() => not Journal.has_posted_after_final, () => simulate(() => run(crowded)))
   expect Journal.events == audit(crowded).events
   expect Journal.endings.values().has(:out_of_buffers)
-  expect Journal.events.any(((_, event)) => event is :found_ring_full(_))
+  expect Journal.events.any(((_, event)) => event is :joined_slot_line(_))
 }
 
 test "a cancel gets through a full ring, whenever it comes" {

@@ -32,7 +32,7 @@ fn Tickets.clear(edit self) { @first = @next }
 // canceled before then.
 pub fn post_in_turn(actor: Actor, connection: Int, post: fn() -> Attempt) -> Completion? {
   if SlotLine.join(Nic.free_slots()) is some(ticket) {
-    record(:found_ring_full(connection))
+    record(:joined_slot_line(connection))
 
     // Several waiters can be awake at once, so a wake doesn't mean that this one's turn has come.
     while not SlotLine.leave(ticket, Nic.free_slots()) {

@@ -14,7 +14,7 @@ fn describe(event: Event) -> Text? {
     :canceled(_) => none  // Its final completion has the line.
     :gave_up(connection) => "connection {connection} is canceled while stalled"
     :posted(completion) => describe_completion(completion)
-    :found_ring_full(connection) => "connection {connection} waits for a slot in the ring"
+    :joined_slot_line(connection) => "connection {connection} waits for a slot in the ring"
     :reaped(consumer, batch) => "consumer {consumer} reaps {batch.size}"
     :processed(consumer, loan, _) => "consumer {consumer} has processed {buffer_name(loan)}"
     :returned(consumer, loan) => "consumer {consumer} returns {buffer_name(loan)}"

@@ -86,7 +86,7 @@ fn Program.follow(edit self, event: Event) {
       @finish_job(consumer, loan)
     }
     :lost(consumer, loan) => @finish_job(consumer, loan)
-    :canceled(_) | :gave_up(_) | :found_ring_full(_) | :refused(_) => {}
+    :canceled(_) | :gave_up(_) | :joined_slot_line(_) | :refused(_) => {}
   }
 }
 

@@ -82,7 +82,7 @@ fn Network.follow(edit self, time: Time, event: Event) {
       @canceled.add(request.connection)
       @waiting.clear()
     }
-    :found_ring_full(connection) => {
+    :joined_slot_line(connection) => {
       expect @canceled.has(connection) or (@open.has(connection) and @due_time(connection) == time)
       expect @free_slots <= @waiting.size and not @waiting.has(connection)
       @waiting.push(connection)

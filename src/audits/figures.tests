@@ -13,7 +13,7 @@ pub fn report_lines(options: Options, events: [(Time, Event)]) -> List<Text> {
   closed = count_ended(posted, :closed)
   unclosed_count = options.connections - closed
   cancel = cancel_time(options, end)
-  waits = events.count(((_, event)) => event is :found_ring_full(_))
+  waits = events.count(((_, event)) => event is :joined_slot_line(_))
 
   lines: List<Text> = [
     "time         {in_ms(end)}, simulated",
