@@ -159,6 +159,95 @@ test "each piece of a split chunk takes a turn of its own" with scenarios {
   with_tool(() => expect run_command("{exact} {arguments}") == printed(report))
 }
 
+test "twins that compete for one buffer take turns" with scenarios {
+  arguments = "--connections 2 --gap 10us --work 10us --buffers 1 --cancel-at 5ms"
+  report = """
+    time         5.000 ms, simulated
+    received     510,976 bytes in 499 buffers
+    throughput   102.20 MB/s, 99,800 buffers/s
+    connections  0 closed, 2 canceled
+    requests     500: 0 closed, 500 out of buffers, 0 canceled
+    stalls       500: 9.970 ms in all, longest 0.020 ms
+    buffers      at most 1 in use
+    ring         at most 2 slots in use, 0 waits for a slot
+    misuse       none
+    """
+  with_tool(() => expect run_command("{exact} {arguments}") == printed(report))
+}
+
+// At 110 the consumer returns the buffer, and then reads that both of the others are out of
+// buffers.
+test "one free buffer resumes one connection" with scenarios {
+  arguments = "--connections 3 --chunks 1 --gap 10us --buffers 1 --work 100us --trace"
+  report = """
+           0 us  request 0.1 is posted for group 0
+           0 us  request 1.1 is posted for group 0
+           0 us  request 2.1 is posted for group 0
+          10 us  request 0.1 completes: buffer 0.0, length 1024
+          10 us  request 0.1 completes: FINAL, closed
+          10 us  request 1.1 completes: FINAL, out of buffers
+          10 us  request 2.1 completes: FINAL, out of buffers
+          10 us  consumer 0 reaps 4
+         110 us  consumer 0 has processed buffer 0.0
+         110 us  consumer 0 returns buffer 0.0
+         110 us  request 1.2 is posted for group 0
+         110 us  request 1.2 completes: buffer 0.0, length 1024
+         110 us  request 1.2 completes: FINAL, closed
+         110 us  consumer 0 reaps 2
+         210 us  consumer 0 has processed buffer 0.0
+         210 us  consumer 0 returns buffer 0.0
+         210 us  request 2.2 is posted for group 0
+         210 us  request 2.2 completes: buffer 0.0, length 1024
+         210 us  request 2.2 completes: FINAL, closed
+         210 us  consumer 0 reaps 2
+         310 us  consumer 0 has processed buffer 0.0
+         310 us  consumer 0 returns buffer 0.0
+    time         0.310 ms, simulated
+    received     3,072 bytes in 3 buffers
+    throughput   9.91 MB/s, 9,677 buffers/s
+    connections  3 closed, 0 canceled
+    requests     5: 3 closed, 2 out of buffers, 0 canceled
+    stalls       2: 0.300 ms in all, longest 0.200 ms
+    buffers      at most 1 in use
+    ring         at most 4 slots in use, 0 waits for a slot
+    misuse       none
+    """
+  with_tool(() => expect run_command("{exact} {arguments}") == printed(report))
+}
+
+test "each group counts only its own resumed connections" with scenarios {
+  arguments = "--connections 12 --chunks 1 --groups 2 --gap 10us --buffers 2 --work 100us"
+  report = """
+    time         1.210 ms, simulated
+    received     12,288 bytes in 12 buffers
+    throughput   10.16 MB/s, 9,917 buffers/s
+    connections  12 closed, 0 canceled
+    requests     20: 12 closed, 8 out of buffers, 0 canceled
+    stalls       8: 4.200 ms in all, longest 0.800 ms
+    buffers      at most 4 in use
+    ring         at most 16 slots in use, 0 waits for a slot
+    misuse       none
+    """
+  with_tool(() => expect run_command("{exact} {arguments}") == printed(report))
+}
+
+test "a lost buffer resumes no connection" with scenarios {
+  arguments =
+    "--connections 6 --chunks 1 --gap 10us --buffers 2 --work 100us --misuse leak --misuse-every 3"
+  report = """
+    time         0.410 ms, simulated
+    received     4,096 bytes in 4 buffers
+    throughput   9.99 MB/s, 9,756 buffers/s
+    connections  4 closed, 0 canceled, 2 starved by the loss of a whole group
+    requests     8: 4 closed, 4 out of buffers, 0 canceled
+    stalls       4: 1.300 ms in all, longest 0.400 ms
+    buffers      at most 2 in use
+    ring         at most 8 slots in use, 0 waits for a slot
+    misuse       lost a buffer: 2 times, first at 0.110 ms
+    """
+  with_tool(() => expect run_command("{exact} {arguments}") == printed(report, 1))
+}
+
 // Only the chunks at 10 and 20 come before the cancel.
 test "a cancel ends the request, and what was posted is still processed" with scenarios {
   with_tool(

@@ -54,3 +54,21 @@ expect_exit 0 --connections 20000 --consumers 1000 --chunks 5 --ring 1 --buffers
   --cancel-at 60us
 expect_text '1,025,024 bytes in 1,001 buffers'
 expect_text '0 closed, 20,000 canceled'
+
+# Each returned buffer brings one new request, however many connections are stalled.
+expect_exit 0 --connections 1000 --chunks 20 --ring 1024 --jitter 0
+diff - out <<'END'
+time         200.060 ms, simulated
+received     20,480,000 bytes in 20,000 buffers
+throughput   102.37 MB/s, 99,970 buffers/s
+connections  1,000 closed, 0 canceled
+requests     20,984: 1,000 closed, 19,984 out of buffers, 0 canceled
+stalls       19,984: 194850.840 ms in all, longest 10.050 ms
+buffers      at most 16 in use
+ring         at most 1,000 slots in use, 0 waits for a slot
+misuse       none
+END
+
+# All but the first 16 of these stall, and each of those needs just one more request.
+expect_exit 0 --connections 32000 --chunks 1 --ring 32768 --work 1ms
+expect_text '63,984: 32,000 closed, 31,984 out of buffers'
