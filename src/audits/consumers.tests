@@ -11,8 +11,13 @@ data Job { loan: Loan, length: Int, done_at: Time, is_processed: Bool = false }
 
 data Consumer { dice: Dice, unread: Deque<Completion> = Deque(), job: Job? = none }
 
-// `line` has the stalled connections whose "out of buffers" has been read.
-data Group { free_count: Int, line: Deque<Int> = Deque() }
+data Group {
+  free_count: Int,
+  line: Deque<Int> = Deque(),  // The stalled connections whose "out of buffers" has been read.
+  resumed: List<Int> = [],     // They've left the line, and have posted nothing since.
+  return_count: Int = 0,
+  new_request_count: Int = 0,  // It leaves out each connection's first.
+}
 
 type Program {
   options: Options,
@@ -54,6 +59,11 @@ fn Program.expect_nothing_due(self) {
   expect @owed.is_empty()
   expect @slots_in_use == 0 or @consumers.all(consumer => consumer.job is not none)
 
+  // Nobody stays in line while there's a free buffer that no resumed connection is counting on.
+  if not @is_canceled() {
+    expect @groups.all(group => group.line.is_empty() or group.free_count <= group.resumed.size)
+  }
+
   // Whatever the rule for the line, nobody should stand in it while a buffer and a slot go unused.
   if not @is_canceled() and @slots_in_use < @options.ring {
     expect @groups.all(group => group.line.is_empty() or group.free_count == 0)
@@ -65,9 +75,15 @@ fn Program.follow(edit self, event: Event) {
     :requested(request, group) => {
       expect @owed.pop_front() == request.connection
       expect group == request.connection % @options.groups
+
+      // Whatever the rule for the line, the new requests shouldn't outnumber the returns.
+      if request.number > 1 { @groups[group].new_request_count += 1 }
+      expect @groups[group].new_request_count <= @groups[group].return_count
     }
     :posted(completion) => {
       @slots_in_use += 1
+      connection = completion.request.connection
+      @groups[connection % @options.groups].resumed.retain(other => other != connection)
       if completion.loan() is some(loan) { @groups[loan.group].free_count -= 1 }
     }
     :reaped(consumer, batch) => {
@@ -82,6 +98,7 @@ fn Program.follow(edit self, event: Event) {
     }
     :returned(consumer, loan) => {
       @groups[loan.group].free_count += 1
+      @groups[loan.group].return_count += 1
       @resume_first(loan.group)
       @finish_job(consumer, loan)
     }
@@ -118,6 +135,8 @@ fn Program.read_on(edit self, consumer: Int) {
 }
 
 fn Program.resume_first(edit self, group: Int) {
-  if @is_canceled() or @groups[group].free_count == 0 { return }
-  if @groups[group].line.pop_front() is some(connection) { @owed.push_back(connection) }
+  if @is_canceled() or @groups[group].free_count <= @groups[group].resumed.size { return }
+  connection = @groups[group].line.pop_front() else return
+  @groups[group].resumed.push(connection)
+  @owed.push_back(connection)
 }
