@@ -1,7 +1,7 @@
 # Notes
 
 ## Open questions about the spec
-- **Should one free buffer resume several connections?** Here it does, by the rule for the line below: each "out of buffers" that's read while the buffer is still free brings a new request, and all but one of those find the group dry again and go to the back of the line. With a large ring and slow consumers, the requests grow as the square of the connections. `--connections 32000 --chunks 1 --ring 32768 --work 1ms` posts 41 million, and takes over a minute. The alternative is to resume no more connections than there are free buffers. For `--connections 1000 --chunks 20 --ring 1024`, that cuts 1,184,777 requests to 20,979 and the longest stall from 116 ms to 10 ms, at the same throughput. The owner's example reports would stay the same, but others with stalls would change, including the one in README.md.
+None.
 
 ## Rules that must always hold
 1. After a completion marked final, its request produces nothing more. Every request gets exactly one.
@@ -13,6 +13,7 @@
 7. The same options always give the same report.
 8. From the cancel time on, no request posts anything but its final "canceled", and no stall goes on.
 9. A completion never loses a slot to one that came due after it.
+10. A connection is only resumed for a free buffer that no other resumed connection is counting on, and none stays in its group's line while there is such a buffer.
 
 ## Other rules
 - Data is posted as soon as it has arrived and has a request, a buffer and a slot. An idle consumer reaps it at once, and reads its batch in order.
@@ -28,7 +29,9 @@
 - Sizes and times vary by whole bytes and microseconds, so one whose jitter comes to less than 1 doesn't vary.
 - The buffer that was returned last is used first.
 - Only processing a buffer takes time, which doesn't depend on its length. A consumer returns each buffer as soon as it has processed it.
-- After a consumer reads an "out of buffers" completion, its connection joins a line for that group. The first in line gets a new request then, if a buffer is free, and at each return.
+- After a consumer reads an "out of buffers" completion, its connection joins a line for that group. Then, and at each return, the first in line gets a new request if the group has more free buffers than resumed connections. Each group counts only its own.
+- A stalled connection that gets a new request is *resumed* until that request posts its first completion of any kind, even while it waits for a slot.
+- No buffer is set aside for a resumed connection. If other data takes it first, the new request ends "out of buffers", the stall goes on, and the connection joins the back of the line once that's read.
 - A stall begins when its "out of buffers" is posted, so data that finds both the ring full and its group dry only counts as waiting for a slot. Once begun, a stall includes any wait for a slot. It also ends at the cancel time, even if its connection's final completion is posted or read later, or else at the end of the run.
 - A connection that's stalled with no open request at the cancel gets no further completion, and counts as canceled. Its trace line shows the cancel time.
 - A cancel stops every open request at once, however full the ring is. Data that has no buffer by then is never delivered, even if it arrives at that very time. A connection whose "closed" hasn't been posted by then counts as canceled alone.

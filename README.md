@@ -8,17 +8,19 @@ Time is simulated, to the microsecond. The report measures the design and not yo
 `stet build` writes the program to tmp/main. `tmp/main --help` lists the options, which set the traffic, the groups, the ring and the consumers.
 
     $ tmp/main --buffers 4
-    time         50.726 ms, simulated
+    time         50.707 ms, simulated
     received     4,116,827 bytes in 4,000 buffers
-    throughput   81.16 MB/s, 78,855 buffers/s
+    throughput   81.19 MB/s, 78,884 buffers/s
     connections  4 closed, 0 canceled
-    requests     464: 4 closed, 460 out of buffers, 0 canceled
-    stalls       430: 13.314 ms in all, longest 0.080 ms
+    requests     460: 4 closed, 456 out of buffers, 0 canceled
+    stalls       454: 13.281 ms in all, longest 0.065 ms
     buffers      at most 4 in use
     ring         at most 4 slots in use, 0 waits for a slot
     misuse       none
 
 A *stall* lasts from when data finds its group dry until that data gets a buffer, or until the cancel time. The total adds up the stalls of all connections. Data only looks for a buffer once the ring has a slot for it, so a small ring can hide a shortage of buffers. Read the stalls together with the waits for a slot.
+
+Completions that wait for a slot take turns. So do a group's stalled connections, which get one new request for each free buffer. But no buffer is set aside, so data on any open request may take it first. The new request then ends "out of buffers", and its connection goes to the back of the line. Under overload this can happen to one connection again and again, and that shows as the longest stall. With `--connections 3 --buffers 2 --gap 10us --work 5us --consumers 1 --jitter 0`, one stall lasts 9.990 ms of a 15.010 ms run.
 
     tmp/main --ring 2 --ring-start 65535 --work 60us     # a crowded ring, whose counters wrap at once
     tmp/main --cancel-at 10ms                            # cancel every request partway through
@@ -42,6 +44,7 @@ These hold for any sequence of operations on the device (src/device.stet, src/ri
 - A return or a read is accepted if the buffer is marked taken for that same completion. Otherwise it's refused, and changes nothing.
 - Reaping returns completions in the order they were posted, with none skipped or repeated. Nothing else takes one out of the ring.
 - The count of free slots is exact, and from 0 to the capacity, even when the counters wrap.
+- The count of a group's free buffers is exact.
 
 These hold for the way that consumers use it (src/driver.stet):
 - A reap hands over just the completions that left the ring, in order, and marks just their buffers as taken. No other code advances the head or marks a buffer as taken.
@@ -56,7 +59,8 @@ Runs with generated options are audited event by event (src/simulation.tests and
 - All that's sent arrives, unless it's canceled or its whole group is lost, and every request gets its final completion.
 - Data is posted as soon as it has arrived and has a request, a buffer and a slot, and no sooner. Each wait for a slot is counted once.
 - Completions that wait for a slot are posted in the order that they began to wait, and none loses a slot to one that came due after it.
-- Stalled connections get new requests when NOTES.md says, and in that order. No consumer is idle while a completion waits, and each buffer takes just its own time to process.
+- Stalled connections get new requests when NOTES.md says, and in that order. Each has a free buffer that no other is counting on, and none stays in line while there's such a buffer.
+- No consumer is idle while a completion waits, and each buffer takes just its own time to process.
 - --cancel-at reaches every request and ends every stall at that time, and changes nothing before it, or at all if the run has ended. The "canceled" completions are posted in order, each as soon as there's room.
 - Each --misuse comes on its schedule, and one that's refused changes nothing else.
 - Every line of the report, and the exit code, agree with the events.

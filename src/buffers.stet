@@ -26,6 +26,7 @@ pub type Group {
   claim every i in 0..@free_ids.size {
     every j in 0..i { @free_ids[i] != @free_ids[j] }
   }
+  claim @free_ids.size == @buffers.count(buffer => buffer.state is :free)
 
   // Only a return puts a buffer back in its group, or ends its round.
   claim every method except [give_back] {
@@ -49,6 +50,8 @@ pub fn Group.is_dry(self) -> Bool {
 
   @free_ids.is_empty()
 }
+
+pub fn Group.free_count(self) -> Int { @free_ids.size }
 
 // Whether the loan is its buffer's current one, and the buffer is in that state.
 pub fn Group.has(self, loan: Loan, state: State) -> Bool {

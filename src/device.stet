@@ -203,10 +203,10 @@ pub fn Device.free_slots(self) -> Int {
   @ring.free_slots()
 }
 
-pub fn Device.is_dry(self, group: Int) -> Bool {
-  claim result == every buffer in @groups[group].buffers { buffer.state is not :free }
+pub fn Device.free_buffers(self, group: Int) -> Int {
+  claim result == @groups[group].buffers.count(buffer => buffer.state is :free)
 
-  @groups[group].is_dry()
+  @groups[group].free_count()
 }
 
 // The connection's request, unless that's canceled or has posted its final completion.

@@ -60,7 +60,9 @@ test "connections that name one group share its buffers" {
   }
 
   expect device.reap_all() == [:data(loan(0), 0, 1), :final(:out_of_buffers)]
-  expect device.open_request(0) is not none and not device.is_dry(1)
+  expect device.open_request(0) is not none
+    and device.free_buffers(0) == 0
+    and device.free_buffers(1) == 1
 }
 
 test "a cancel ends its own request, and not a later one" {

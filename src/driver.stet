@@ -11,7 +11,7 @@ pub shared port Nic = Device {
   deliver,
   close,
   free_slots,
-  is_dry,
+  free_buffers,
   advance_head,
   mark_taken,
   read,

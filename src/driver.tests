@@ -207,9 +207,9 @@ test "a lease that's given back frees its buffer, and one that's lost doesn't"
   batch = reap(5)
   for reaped in take batch {
     lease = take reaped.lease else panic("data has a lease")
-    expect lease.read() == "data".bytes and Nic.is_dry(0)
+    expect lease.read() == "data".bytes and Nic.free_buffers(0) == 0
     if is_lost { lease.report_lost() } else { lease.give_back() }
   }
 
-  expect Nic.is_dry(0) == is_lost
+  expect Nic.free_buffers(0) == if is_lost { 0 } else { 1 }
 }

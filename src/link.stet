@@ -1,6 +1,7 @@
 // The network's side: a task for each connection, which turns its chunks into completions.
 import ./driver { Nic }
 import ./options { Options }
+import ./requests { Stalled }
 import ./slots { post_in_turn }
 import ./timeline { Actor, Time }
 import ./traffic { Dice, stream_bytes }
@@ -18,7 +19,9 @@ pub fn run(actor: Actor, options: Options, connection: Int) {
 
       bytes = stream_bytes(connection, offset, min(chunk_end - offset, options.buffer_size))
       posted = post_in_turn(actor, connection, () => Nic.deliver(connection, bytes))
-      if posted?.outcome is some(:data(_, _, length)) { offset += length }
+      completion = posted else return
+      Stalled.note_posted(options.group_of(connection), connection)
+      if completion.outcome is :data(_, _, length) { offset += length }
     }
   }
 

@@ -248,6 +248,19 @@ test "a lost buffer resumes no connection" with scenarios {
   with_tool(() => expect run_command("{exact} {arguments}") == printed(report, 1))
 }
 
+// This is README.md's example of overload. Connection 2 gets a buffer at 20, and then no other
+// until its rivals have had all their chunks.
+test "a resumed connection can lose its buffer again and again, in one long stall" with scenarios {
+  arguments = "--connections 3 --buffers 2 --gap 10us --work 5us --trace"
+  with_tool(() => {
+    stdout = run_command("{exact} {arguments}").stdout
+    lines =
+      stdout.lines().filter(line => line.contains("request 2.") and line.contains("completes"))
+    expect lines[2..1001].all(line => line.ends_with("out of buffers"))
+    expect lines[1001].contains("completes: buffer") and stdout.contains("longest 9.990 ms")
+  })
+}
+
 // Only the chunks at 10 and 20 come before the cancel.
 test "a cancel ends the request, and what was posted is still processed" with scenarios {
   with_tool(
@@ -569,12 +582,12 @@ test "a value out of range is refused, by its option's name" with scenarios {
 // This one wasn't worked out by hand. It holds the defaults, the dice and the order of ties steady.
 test "the example in README.md gives the report that's shown there" with scenarios {
   report = """
-    time         50.726 ms, simulated
+    time         50.707 ms, simulated
     received     4,116,827 bytes in 4,000 buffers
-    throughput   81.16 MB/s, 78,855 buffers/s
+    throughput   81.19 MB/s, 78,884 buffers/s
     connections  4 closed, 0 canceled
-    requests     464: 4 closed, 460 out of buffers, 0 canceled
-    stalls       430: 13.314 ms in all, longest 0.080 ms
+    requests     460: 4 closed, 456 out of buffers, 0 canceled
+    stalls       454: 13.281 ms in all, longest 0.065 ms
     buffers      at most 4 in use
     ring         at most 4 slots in use, 0 waits for a slot
     misuse       none

@@ -7,27 +7,42 @@ import ./options { Options }
 import ./slots { SlotLine, post_in_turn }
 import ./timeline { Actor, Timeline }
 
-pub shared port Stalled = StalledConnections { push, pop, stop }
+pub shared port Stalled = StalledConnections { push, resume_first, note_posted, stop }
 
-pub type StalledConnections { by_group: Map<Int, Deque<Int>>, is_stopped: Bool = false }
+// One group's stalled connections. A resumed one has a new request that has posted nothing yet, so
+// it's counting on one of the group's free buffers.
+data Stalls { line: Deque<Int> = Deque(), resumed: Set<Int> = Set() }
+
+pub type StalledConnections { by_group: Map<Int, Stalls>, is_stopped: Bool = false }
 
 pub fn StalledConnections.new() -> StalledConnections { StalledConnections { by_group: Map() } }
 
 // It does nothing after `stop`.
 fn StalledConnections.push(edit self, group: Int, connection: Int) {
   if @is_stopped { return }
-  @by_group.get_or_insert(group, Deque()).push_back(connection)
+  @by_group.get_or_insert(group, Stalls {}).line.push_back(connection)
 }
 
-fn StalledConnections.pop(edit self, group: Int) -> Int? {
-  edit line = try @by_group.get(group)
-  line.pop_front()
+// Returns the first in line, if there's a free buffer that no resumed connection is counting on.
+fn StalledConnections.resume_first(edit self, group: Int, free_buffers: Int) -> Int? {
+  edit stalls = try @by_group.get(group)
+  if free_buffers <= stalls.resumed.size { return none }
+  connection = try stalls.line.pop_front()
+  stalls.resumed.add(connection)
+  connection
 }
 
-// Removes and returns all of them.
+// This never leaves a buffer for the next in line. A resumed connection has data, so it has either
+// taken a buffer or found none.
+fn StalledConnections.note_posted(edit self, group: Int, connection: Int) {
+  edit stalls = @by_group.get(group) else return
+  _ = stalls.resumed.swap_remove(connection)
+}
+
+// Forgets all of them, and returns those that were in line.
 fn StalledConnections.stop(edit self) -> List<Int> {
   @is_stopped = true
-  replace(edit @by_group, Map()).values().flat_map(line => line.into_list())
+  replace(edit @by_group, Map()).values().flat_map(stalls => stalls.line.into_list())
 }
 
 pub fn post(options: Options, connection: Int) {
@@ -52,9 +67,10 @@ pub fn stall(options: Options, connection: Int) {
 }
 
 // Call this for each buffer that's returned, and each connection that joins the line. It sets no
-// buffer aside, so several calls can resume connections for the same one.
+// buffer aside, so data on another request may still take it first.
 pub fn resume_one(options: Options, group: Int) {
-  if not Nic.is_dry(group) and Stalled.pop(group) is some(connection) { post(options, connection) }
+  connection = Stalled.resume_first(group, Nic.free_buffers(group)) else return
+  post(options, connection)
 }
 
 // Every request is canceled before any waits for a slot, since other actors run during that wait.
