@@ -143,6 +143,23 @@ test "a completion that comes due at a reap waits behind those in line" with sce
   with_tool(() => expect run_command("{exact} {arguments}") == printed(report))
 }
 
+// The audits would also accept a reap before the last close, so this holds that tie steady.
+test "each reap wakes a waiter, even if the one ahead of it has yet to post" with scenarios {
+  expected = [
+    "       0 us  connection 6 waits for a slot in the ring",
+    "       0 us  consumer 0 reaps 3",
+    "       0 us  consumer 0 reaps 1",
+    "       0 us  request 4.1 completes: FINAL, closed",
+    "       0 us  request 5.1 completes: FINAL, closed",
+    "       0 us  request 6.1 completes: FINAL, closed",
+    "       0 us  consumer 0 reaps 3",
+  ]
+  with_tool(() => {
+    stdout = run_command("{exact} --connections 7 --chunks 0 --ring 4 --batch 3 --trace").stdout
+    expect stdout.contains(expected.join("\n"))
+  })
+}
+
 test "each piece of a split chunk takes a turn of its own" with scenarios {
   arguments = "--connections 3 --chunks 2 --chunk-size 5000 --gap 10us --work 100us --ring 2 --batch 2 --cancel-at 650us"
   report = """
