@@ -9,11 +9,14 @@ None.
 3. A buffer goes back to its group only after its consumer returns it, and every buffer that a consumer takes is returned or reported lost.
 4. Reaping returns completions in the order they were posted, each exactly once.
 5. The ring's free slots never come to more than its capacity, even when the counters wrap.
-6. Consumers get the bytes that were sent, with none missing, repeated or changed, unless the run reports why it stopped early.
+6. Consumers get the bytes that were sent, with none repeated or changed. None is missing, unless the run reports it as dropped or says why it stopped early.
 7. The same options always give the same report.
 8. From the cancel time on, no request posts anything but its final "canceled", and no stall goes on.
 9. A completion never loses a slot to one that came due after it.
 10. A connection is only resumed for a free buffer that no other resumed connection is counting on, and none stays in its group's line while there is such a buffer.
+11. Every byte that arrives is received, dropped or left queued, exactly once.
+12. Consumers get just the kept bytes, in order, and never get bytes from beyond a drop without being told.
+13. No queue ever holds more than `--queue` allows. A limit equal to the unlimited run's peak gives that run's very output, and any smaller one drops something.
 
 ## Other rules
 - Data is posted as soon as it has arrived and has a request, a buffer and a slot. An idle consumer reaps it at once, and reads its batch in order.
@@ -21,11 +24,16 @@ None.
 - Completions that wait for a slot form one line, in the order in which they began to wait. They're posted in that order, each as soon as there's room, and none loses its place.
 - A completion that comes due is posted at once if the ring has more free slots than there are completions in that line. Otherwise it joins the back and counts as one wait, even if it's posted later in the same microsecond.
 - Each piece of a split chunk, and each final completion, takes a turn of its own. It comes due no sooner than its connection's previous completion is posted.
-- A final completion carries no data. It only says why the request ended.
+- A final completion carries no data. It says why the request ended.
 - A group is dry when data arrives and finds no free buffer, and not as soon as the last one is taken. That data stays on the connection for the next request.
 - A chunk that's larger than a buffer is split over several, with a completion for each.
 - A connection has one open request at most. Connection `c` uses group `c` modulo the number of groups.
-- A connection's queue has no limit, and its chunks arrive on schedule however far behind the consumers are. It closes once its last byte has a buffer.
+- A connection's chunks arrive on schedule however far behind the consumers are. Each joins its queue, even if it's posted at once, and its bytes leave piece by piece as their completions are posted.
+- A queue has no limit unless `--queue` gives one, of at least 1 byte. A chunk that would take it past that is dropped whole.
+- The chunks that arrive in a microsecond are kept or dropped before any completion is posted in it. They go by connection number, and then in the order they were sent. The trace shows their drops first in that microsecond, after only the run's opening requests.
+- A drop takes no slot or buffer, ends no request, isn't misuse, and changes no other chunk's size or arrival.
+- A connection's "closed" comes due once its last chunk has arrived and its queue is empty.
+- A kept chunk's first completion says how many bytes were dropped since the previous kept chunk, or the start. "closed" says how many were dropped after the last. No other completion does, so a canceled or starved connection may have drops that only the report and the trace show.
 - Sizes and times vary by whole bytes and microseconds, so one whose jitter comes to less than 1 doesn't vary.
 - The buffer that was returned last is used first.
 - Only processing a buffer takes time, which doesn't depend on its length. A consumer returns each buffer as soon as it has processed it.
@@ -34,8 +42,11 @@ None.
 - No buffer is set aside for a resumed connection. If other data takes it first, the new request ends "out of buffers", the stall goes on, and the connection joins the back of the line once that's read.
 - A stall begins when its "out of buffers" is posted, so data that finds both the ring full and its group dry only counts as waiting for a slot. Once begun, a stall includes any wait for a slot. It also ends at the cancel time, even if its connection's final completion is posted or read later, or else at the end of the run.
 - A connection that's stalled with no open request at the cancel gets no further completion, and counts as canceled. Its trace line shows the cancel time.
-- A cancel stops every open request at once, however full the ring is. Data that has no buffer by then is never delivered, even if it arrives at that very time. A connection whose "closed" hasn't been posted by then counts as canceled alone.
+- A cancel stops every open request at once, however full the ring is. Chunks that are due at or after that time never arrive. What's queued then is left queued, and is neither delivered nor dropped. A connection whose "closed" hasn't been posted by then counts as canceled alone.
 - A cancel empties the line for a slot. The "canceled" completions are then posted in order of connection number, each as soon as there's room. One that finds the ring full at its turn counts as one wait for a slot. Waits that began before the cancel still count.
 - A cancel leaves completions that are already in the ring to be processed. Canceling a request that has ended isn't misuse.
 - Misuse is refused and changes nothing, apart from a leak, whose buffer is never used again. A connection whose whole group is lost is reported as starved, and the run still ends.
 - A run's time is that of its last event. A cancel after that changes nothing, even if the run ended with starved connections. An earlier one counts those as canceled.
+- A starved connection's chunks go on arriving up to and including the run's last microsecond, but don't keep the run going, even if they're dropped. Later ones never arrive. A connection with an open request isn't starved, so the run waits for its "closed" even if all its remaining chunks are dropped.
+- In the report, "arrived" includes dropped chunks, and "left queued" totals all queues at the end. "queues" is the most that any one queue held, and "worst" the most chunks that any one connection dropped. Ties go to the lowest connection number, which is written without commas, as in the trace.
+- Each processed buffer, even a leaked one, has a latency: from its chunk's arrival until it has been processed. The median is exactly the smallest latency that at least 50% of them don't exceed, and p99 the same for 99%.
