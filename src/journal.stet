@@ -7,6 +7,7 @@ pub type Event =
   | requested(request: RequestId, group: Int)
   | canceled(RequestId)       // Its final completion may be posted later.
   | gave_up(connection: Int)  // It was stalled at the cancel, so it had no request to cancel.
+  | queued(connection: Int, length: Int)
   | posted(Completion)
   | joined_slot_line(connection: Int)
   | reaped(consumer: Int, batch: List<Completion>)

@@ -1,23 +1,23 @@
 // The network's side: a task for each connection, which turns its chunks into completions.
+import ./arrivals
 import ./driver { Nic }
 import ./options { Options }
 import ./requests { Stalled }
 import ./slots { post_in_turn }
-import ./timeline { Actor, Time }
-import ./traffic { Dice, stream_bytes }
+import ./timeline { Actor }
+import ./traffic { Chunks, stream_bytes }
 
 // Chunks arrive on their own schedule. Those that can't be delivered yet queue on the connection,
 // so this task falls behind that schedule and then catches up.
 pub fn run(actor: Actor, options: Options, connection: Int) {
-  var dice = Dice.for_connection(options, connection), arrival: Time = 0, offset = 0
-  for _ in 0..options.chunks {
-    arrival += dice.vary_time(options.gap)
-    chunk_end = offset + dice.vary(options.chunk_size)
-    while offset < chunk_end {
-      actor.sleep_until(arrival)
+  var offset = 0
+  for chunk in Chunks(options, connection) {
+    while offset < chunk.end {
+      actor.sleep_until(chunk.arrival)
+      arrivals.catch_up()
       if not wait_for_request(actor, connection) { return }
 
-      bytes = stream_bytes(connection, offset, min(chunk_end - offset, options.buffer_size))
+      bytes = stream_bytes(connection, offset, min(Int(chunk.end - offset), options.buffer_size))
       posted = post_in_turn(actor, connection, () => Nic.deliver(connection, bytes))
       completion = posted else return
       Stalled.note_posted(options.group_of(connection), connection)

@@ -26,6 +26,8 @@ test "a consumer that keeps up needs one request and one buffer" with scenarios 
       stalls       none
       buffers      at most 1 in use
       ring         at most 2 slots in use, 0 waits for a slot
+      arrived      300 bytes in 3 chunks, 0 bytes left queued
+      queues       at most 100 bytes, on connection 0
       misuse       none
       """)
   )
@@ -44,6 +46,8 @@ test "a slow consumer stalls its connection" with scenarios {
       stalls       2: 0.040 ms in all, longest 0.025 ms
       buffers      at most 1 in use
       ring         at most 2 slots in use, 0 waits for a slot
+      arrived      300 bytes in 3 chunks, 0 bytes left queued
+      queues       at most 200 bytes, on connection 0
       misuse       none
       """)
   )
@@ -62,6 +66,8 @@ test "a full ring holds data up, and isn't a stall" with scenarios {
       stalls       none
       buffers      at most 2 in use
       ring         at most 1 slot in use, 2 waits for a slot
+      arrived      300 bytes in 3 chunks, 0 bytes left queued
+      queues       at most 100 bytes, on connection 0
       misuse       none
       """)
   )
@@ -78,6 +84,8 @@ test "twins that compete for one slot get the same share" with scenarios {
     stalls       none
     buffers      at most 2 in use
     ring         at most 1 slot in use, 503 waits for a slot
+    arrived      1,021,952 bytes in 998 chunks, 509,952 bytes left queued
+    queues       at most 256,000 bytes, on connection 1
     misuse       none
     """
   with_tool(() => {
@@ -138,6 +146,8 @@ test "a completion that comes due at a reap waits behind those in line" with sce
     stalls       none
     buffers      at most 2 in use
     ring         at most 1 slot in use, 7 waits for a slot
+    arrived      6,144 bytes in 6 chunks, 0 bytes left queued
+    queues       at most 2,048 bytes, on connection 1
     misuse       none
     """
   with_tool(() => expect run_command("{exact} {arguments}") == printed(report))
@@ -171,6 +181,8 @@ test "each piece of a split chunk takes a turn of its own" with scenarios {
     stalls       none
     buffers      at most 4 in use
     ring         at most 2 slots in use, 12 waits for a slot
+    arrived      30,000 bytes in 6 chunks, 12,952 bytes left queued
+    queues       at most 7,952 bytes, on connection 1
     misuse       none
     """
   with_tool(() => expect run_command("{exact} {arguments}") == printed(report))
@@ -187,6 +199,8 @@ test "twins that compete for one buffer take turns" with scenarios {
     stalls       500: 9.970 ms in all, longest 0.020 ms
     buffers      at most 1 in use
     ring         at most 2 slots in use, 0 waits for a slot
+    arrived      1,021,952 bytes in 998 chunks, 510,976 bytes left queued
+    queues       at most 256,000 bytes, on connection 0
     misuse       none
     """
   with_tool(() => expect run_command("{exact} {arguments}") == printed(report))
@@ -227,6 +241,8 @@ test "one free buffer resumes one connection" with scenarios {
     stalls       2: 0.300 ms in all, longest 0.200 ms
     buffers      at most 1 in use
     ring         at most 4 slots in use, 0 waits for a slot
+    arrived      3,072 bytes in 3 chunks, 0 bytes left queued
+    queues       at most 1,024 bytes, on connection 0
     misuse       none
     """
   with_tool(() => expect run_command("{exact} {arguments}") == printed(report))
@@ -243,6 +259,8 @@ test "each group counts only its own resumed connections" with scenarios {
     stalls       8: 4.200 ms in all, longest 0.800 ms
     buffers      at most 4 in use
     ring         at most 16 slots in use, 0 waits for a slot
+    arrived      12,288 bytes in 12 chunks, 0 bytes left queued
+    queues       at most 1,024 bytes, on connection 0
     misuse       none
     """
   with_tool(() => expect run_command("{exact} {arguments}") == printed(report))
@@ -260,6 +278,8 @@ test "a lost buffer resumes no connection" with scenarios {
     stalls       4: 1.300 ms in all, longest 0.400 ms
     buffers      at most 2 in use
     ring         at most 8 slots in use, 0 waits for a slot
+    arrived      6,144 bytes in 6 chunks, 2,048 bytes left queued
+    queues       at most 1,024 bytes, on connection 0
     misuse       lost a buffer: 2 times, first at 0.110 ms
     """
   with_tool(() => expect run_command("{exact} {arguments}") == printed(report, 1))
@@ -290,6 +310,8 @@ test "a cancel ends the request, and what was posted is still processed" with sc
       stalls       none
       buffers      at most 1 in use
       ring         at most 1 slot in use, 0 waits for a slot
+      arrived      200 bytes in 2 chunks, 0 bytes left queued
+      queues       at most 100 bytes, on connection 0
       misuse       none
       """)
   )
@@ -306,6 +328,8 @@ test "a cancel stops every request at once, however crowded the ring is" with sc
     stalls       none
     buffers      at most 40 in use
     ring         at most 32 slots in use, 530 waits for a slot
+    arrived      2,048,000 bytes in 2,000 chunks, 1,687,552 bytes left queued
+    queues       at most 9,216 bytes, on connection 136
     misuse       none
     """
   with_tool(() => expect run_command("{exact} {arguments}") == printed(report))
@@ -324,6 +348,8 @@ test "data that's waiting for a slot at the cancel is never delivered" with scen
     stalls       none
     buffers      at most 2 in use
     ring         at most 1 slot in use, 7 waits for a slot
+    arrived      4,096 bytes in 4 chunks, 2,048 bytes left queued
+    queues       at most 1,024 bytes, on connection 0
     misuse       none
     """
   with_tool(() => expect run_command("{exact} {arguments}") == printed(report))
@@ -341,6 +367,8 @@ test "a connection whose close is waiting for a slot counts as canceled alone" w
     stalls       none
     buffers      at most 2 in use
     ring         at most 1 slot in use, 2 waits for a slot
+    arrived      2,048 bytes in 2 chunks, 0 bytes left queued
+    queues       at most 1,024 bytes, on connection 0
     misuse       none
     """
   with_tool(() => expect run_command("{exact} {arguments}") == printed(report))
@@ -359,6 +387,8 @@ test "the rest of a split chunk is never delivered after a cancel" with scenario
     stalls       none
     buffers      at most 4 in use
     ring         at most 2 slots in use, 3 waits for a slot
+    arrived      30,000 bytes in 6 chunks, 21,808 bytes left queued
+    queues       at most 10,904 bytes, on connection 0
     misuse       none
     """
   with_tool(() => expect run_command("{exact} {arguments}") == printed(report))
@@ -375,6 +405,8 @@ test "a chunk that arrives at the very time of the cancel is never delivered" wi
     stalls       none
     buffers      at most 2 in use
     ring         at most 2 slots in use, 0 waits for a slot
+    arrived      4,096 bytes in 4 chunks, 0 bytes left queued
+    queues       at most 1,024 bytes, on connection 0
     misuse       none
     """
   with_tool(() => expect run_command("{exact} {arguments}") == printed(report))
@@ -417,6 +449,8 @@ test "a stall ends at the cancel, though its final completion is read later" wit
     stalls       1: 0.005 ms in all, longest 0.005 ms
     buffers      at most 1 in use
     ring         at most 1 slot in use, 0 waits for a slot
+    arrived      2,048 bytes in 2 chunks, 1,024 bytes left queued
+    queues       at most 1,024 bytes, on connection 0
     misuse       none
     """
   with_tool(() => expect run_command("{exact} {arguments}") == printed(report))
@@ -435,6 +469,8 @@ test "a stall goes on if other data takes the buffer first, and ends at the canc
     stalls       1: 0.105 ms in all, longest 0.105 ms
     buffers      at most 1 in use
     ring         at most 1 slot in use, 5 waits for a slot
+    arrived      6,144 bytes in 6 chunks, 4,096 bytes left queued
+    queues       at most 3,072 bytes, on connection 1
     misuse       none
     """
   with_tool(() => expect run_command("{exact} {arguments}") == printed(report))
@@ -453,6 +489,8 @@ test "a stall ends at the cancel, though its final completion is posted later" w
     stalls       2: 0.110 ms in all, longest 0.105 ms
     buffers      at most 1 in use
     ring         at most 1 slot in use, 7 waits for a slot
+    arrived      9,216 bytes in 9 chunks, 7,168 bytes left queued
+    queues       at most 3,072 bytes, on connection 1
     misuse       none
     """
   with_tool(() => expect run_command("{exact} {arguments}") == printed(report))
@@ -473,6 +511,8 @@ test "a leak is reported, and so is the connection that it starves" with scenari
     stalls       1: 0.000 ms in all, longest 0.000 ms
     buffers      at most 1 in use
     ring         at most 1 slot in use, 0 waits for a slot
+    arrived      200 bytes in 2 chunks, 100 bytes left queued
+    queues       at most 100 bytes, on connection 0
     misuse       lost a buffer: 1 time, first at 0.015 ms
     """
   with_tool(
@@ -607,6 +647,8 @@ test "the example in README.md gives the report that's shown there" with scenari
     stalls       454: 13.281 ms in all, longest 0.065 ms
     buffers      at most 4 in use
     ring         at most 4 slots in use, 0 waits for a slot
+    arrived      4,116,827 bytes in 4,000 chunks, 0 bytes left queued
+    queues       at most 2,894 bytes, on connection 2
     misuse       none
     """
   with_tool(() => expect run_command("--buffers 4") == printed(report))

@@ -1,15 +1,22 @@
 // Adds up a run's events, and words the result.
-import ./completion { Completion, Ending }
+import ./completion { ByteCount, Completion, Ending }
 import ./journal { Event }
 import ./misuse { Misuse }
 import ./timeline { Time }
 
 // A level that rises and falls, and the highest that it has been.
-data Gauge { level: Int = 0, peak: Int = 0 }
+data Gauge { level: i128 = 0, peak: i128 = 0 }
 
 fn Gauge.add(edit self, change: Int) {
   @level += change
   @peak = max(@peak, @level)
+}
+
+data Tally { bytes: ByteCount = 0, chunks: Int = 0 }
+
+fn Tally.add(edit self, length: Int) {
+  @bytes += length
+  @chunks += 1
 }
 
 data Incidents { count: Int = 0, first_time: Time }
@@ -26,6 +33,8 @@ pub type Report {
   slot_waits: Int = 0,
   misuse: Map<Misuse, Incidents> = Map(),
   starved_count: Int = 0,
+  arrived: Tally = Tally {},
+  queues: List<Gauge> = [],  // In bytes, by connection.
 
   // A stall lasts from when data finds its group dry until it gets a buffer, or is canceled. It may
   // span several requests, since others can reach a returned buffer first.
@@ -45,6 +54,10 @@ pub fn Report.add(edit self, time: Time, event: Event) {
     :gave_up(connection) => {
       @given_up_count += 1
       @end_stall(connection)
+    }
+    :queued(connection, length) => {
+      @arrived.add(length)
+      @change_queue(connection, length)
     }
     :posted(completion) => @add_posted(completion)
     :joined_slot_line(_) => @slot_waits += 1
@@ -74,18 +87,26 @@ fn Report.add_misuse(edit self, kind: Misuse) {
 }
 
 fn Report.add_posted(edit self, completion: Completion) {
+  connection = completion.request.connection
   @slots_in_use.add(1)
   match completion.outcome {
-    :data(_, _, _) => @buffers_in_use.add(1)
+    :data(_, _, length) => {
+      @buffers_in_use.add(1)
+      @change_queue(connection, -length)
+    }
     :final(ending) => @endings.increment(ending)
   }
 
-  connection = completion.request.connection
   if completion.outcome is :final(:out_of_buffers) {
     @begin_stall(connection)
   } else {
     @end_stall(connection)
   }
+}
+
+fn Report.change_queue(edit self, connection: Int, bytes: Int) {
+  @queues.grow_to(connection + 1, Gauge {})
+  @queues[connection].add(bytes)
 }
 
 fn Report.begin_stall(edit self, connection: Int) {
@@ -108,8 +129,10 @@ pub fn Report.lines(self) -> List<Text> {
     ("connections", @connections()),
     ("requests", @requests()),
     ("stalls", @stalls()),
-    ("buffers", "at most {@buffers_in_use.peak.with_commas()} in use"),
+    ("buffers", "at most {@buffers_in_use.peak.text().with_commas()} in use"),
     ("ring", @ring()),
+    ("arrived", @arrivals()),
+    ("queues", @fullest_queue()),
   ]
   if not @has_misuse() { rows.push(("misuse", "none")) }
   for kind, incidents in @misuse { rows.push(("misuse", incidents.text(kind))) }
@@ -148,12 +171,23 @@ fn Report.ring(self) -> Text {
   "at most {counted(@slots_in_use.peak, "slot")} in use, {counted(@slot_waits, "wait")} for a slot"
 }
 
+fn Report.arrivals(self) -> Text {
+  "{@arrived.text()}, {counted(@queues.sum(queue => queue.level), "byte")} left queued"
+}
+
+fn Report.fullest_queue(self) -> Text {
+  connection = @queues.find_max_by(queue => queue.peak) else return "none"
+  "at most {counted(@queues[connection].peak, "byte")}, on connection {connection}"
+}
+
+fn Tally.text(self) -> Text { "{counted(@bytes, "byte")} in {counted(@chunks, "chunk")}" }
+
 fn Incidents.text(self, kind: Misuse) -> Text {
   "{kind.description}: {counted(@count, "time")}, first at {milliseconds(@first_time)}"
 }
 
-fn counted(count: Int, noun: Str) -> Text {
-  "{count.with_commas()} {noun}{if count == 1 { "" } else { "s" }}"
+fn counted(count: i128, noun: Str) -> Text {
+  "{count.text().with_commas()} {noun}{if count == 1 { "" } else { "s" }}"
 }
 
 fn milliseconds(time: Time) -> Text { "{time / 1000}.{Int(time % 1000).zero_pad(3)} ms" }

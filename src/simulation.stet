@@ -1,5 +1,6 @@
 // One run: a task for each connection and each consumer, and one that starts and cancels them.
 import tasks
+import ./arrivals { Arrivals, Network }
 import ./consumer
 import ./device { Device }
 import ./driver { Nic }
@@ -19,6 +20,7 @@ pub fn run(options: Options) {
   actor_count = 1 + options.consumers + options.connections
   with Nic = Device(options.layout()),
       Timeline = Schedule(actor_count),
+      Network = Arrivals(options),
       SlotLine = Tickets(),
       Stalled = StalledConnections(),
       Chances = ChanceCounts() {
@@ -45,6 +47,8 @@ fn direct(actor: Actor, options: Options) {
     actor.sleep(delay)
 
     // With nobody else due, the run has already ended, even if it left some connections starved.
-    if Timeline.has_turns_booked() { requests.cancel_all(actor, options) }
+    if not Timeline.has_turns_booked() { return }
+    arrivals.catch_up()
+    requests.cancel_all(actor, options)
   }
 }

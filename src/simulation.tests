@@ -3,13 +3,13 @@ import sim { always }
 import ./audits/consumers
 import ./audits/deliveries
 import ./audits/figures
+import ./audits/queues
 import ./completion { Completion, Ending, Loan, RequestId }
 import ./draws { Crowd, Draw, Few, Some }
 import ./journal { Event, Journal }
 import ./misuse { Misuse }
 import ./report { Report }
 import ./timeline { Time }
-import ./traffic { Dice }
 
 type Holder = ring | consumer(Int) | lost
 
@@ -56,6 +56,7 @@ Auditor is Journal {
           .all(request => request.connection != connection or @endings.has(request))
         expect @finished.add(connection)
       }
+      :queued(_, _) => {}  // The audit of queues follows the arrivals.
       :posted(completion) => @check_posted(completion)
       :joined_slot_line(_) => {}  // The audit of deliveries follows the line for a slot.
       :reaped(consumer, batch) => @check_reaped(consumer, batch)
@@ -152,12 +153,7 @@ fn Auditor.expect_settled(self) {
 
 fn Auditor.expect_all_received(self) {
   for connection in 0..@options.connections {
-    var dice = Dice.for_connection(@options, connection), sent = 0
-    for _ in 0..@options.chunks {
-      _ = dice.vary_time(@options.gap)
-      sent += dice.vary(@options.chunk_size)
-    }
-
+    sent = queues.chunks_sent(@options, connection).sum(chunk => chunk.length)
     expect (@bytes_posted.get(connection) else 0) == sent
   }
 
@@ -198,6 +194,7 @@ fn audit(options: Options) -> Auditor {
     always(() => not Journal.has_posted_after_final, () => run(options))
   }
 
+  queues.expect_on_time(options, auditor.events)
   deliveries.expect_on_time(options, auditor.events)
   consumers.expect_on_time(options, auditor.events)
   auditor.expect_mistakes_on_schedule()

@@ -1,6 +1,8 @@
 // What the connections send, and how sizes and times vary.
 import random { Rng }
+import ./completion { ByteCount }
 import ./options { Jitter, Options }
+import ./timeline { Time }
 
 // Each byte depends on its connection and its offset, so a consumer can tell if it got another's.
 pub fn stream_bytes(connection: Int, offset: Int, length: Size) -> List<u8> {
@@ -30,6 +32,45 @@ pub fn Dice.vary(edit self, average: Int) -> Int {
 }
 
 pub fn Dice.vary_time(edit self, average: Duration) -> i128 { @vary(average.micros()) }
+
+// `start` and `end` are places in its connection's stream.
+pub data Chunk { arrival: Time, start: ByteCount, end: ByteCount }
+
+pub fn Chunk.length(self) -> Int { Int(@end - @start) }
+
+// All that one connection sends, in order. It depends on the options alone, so it can be gone
+// through again and needn't be stored.
+pub type Chunks {
+  dice: Dice,
+  gap: Duration,
+  chunk_size: Int,
+  remaining: Int,
+  previous: Chunk = Chunk { arrival: 0, start: 0, end: 0 },
+}
+
+pub fn Chunks.new(options: Options, connection: Int) -> Chunks {
+  Chunks {
+    dice: Dice.for_connection(options, connection),
+    gap: options.gap,
+    chunk_size: options.chunk_size,
+    remaining: options.chunks,
+  }
+}
+
+pub Chunks is Iterator {
+  fn next(edit self) -> Chunk? {
+    if @remaining == 0 { return none }
+    @remaining -= 1
+    arrival = @previous.arrival + @dice.vary_time(@gap)
+    @previous = Chunk {
+      arrival,
+      start: @previous.end,
+      end: @previous.end + @dice.vary(@chunk_size),
+    }
+
+    @previous
+  }
+}
 
 test "sizes cover the jitter's whole range, and no more" {
   var dice = Dice.for_connection(Options { jitter: 20 }, 0)

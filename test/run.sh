@@ -66,6 +66,8 @@ requests     20,984: 1,000 closed, 19,984 out of buffers, 0 canceled
 stalls       19,984: 194850.840 ms in all, longest 10.050 ms
 buffers      at most 16 in use
 ring         at most 1,000 slots in use, 0 waits for a slot
+arrived      20,480,000 bytes in 20,000 chunks, 0 bytes left queued
+queues       at most 20,480 bytes, on connection 108
 misuse       none
 END
 

@@ -5,6 +5,7 @@ import ../journal { Event }
 import ../misuse { Misuse }
 import ../options { Options }
 import ../timeline { Time }
+import ./queues
 
 pub fn report_lines(options: Options, events: [(Time, Event)]) -> List<Text> {
   (end, _) = events.last() else panic("every run posts a request")
@@ -14,6 +15,8 @@ pub fn report_lines(options: Options, events: [(Time, Event)]) -> List<Text> {
   unclosed_count = options.connections - closed
   cancel = cancel_time(options, end)
   waits = events.count(((_, event)) => event is :joined_slot_line(_))
+  arrived = events.filter_map(((time, event)) => queues.arrival_in(time, event)?.length)
+  left = arrived.sum() - lengths.sum()
 
   lines: List<Text> = [
     "time         {in_ms(end)}, simulated",
@@ -25,6 +28,8 @@ pub fn report_lines(options: Options, events: [(Time, Event)]) -> List<Text> {
     "buffers      at most {peak(events, buffers_taken).with_commas()} in use",
     "ring         at most {with_noun(peak(events, slots_taken), "slot")} in use, "
       + "{with_noun(waits, "wait")} for a slot",
+    "arrived      {in_chunks(arrived)}, {with_noun(left, "byte")} left queued",
+    "queues       {fullest_queue(options, events)}",
   ]
   lines + misuse_lines(events)
 }
@@ -103,6 +108,42 @@ fn slots_taken(event: Event) -> Int {
     :reaped(_, batch) => -batch.size
     else => 0
   }
+}
+
+fn bytes_queued(event: Event, connection: Int) -> Int {
+  match event {
+    :queued(owner, length) if owner == connection => length
+    :posted(it) if it.request.connection == connection and it.outcome is :data(_, _, length) =>
+      -length
+    else => 0
+  }
+}
+
+// The most that each connection's queue held.
+pub fn queue_peaks(options: Options, events: [(Time, Event)]) -> List<Int> {
+  List.filled_by(
+    options.connections,
+    connection => peak(events, it => bytes_queued(it, connection)),
+  )
+}
+
+fn fullest_queue(options: Options, events: [(Time, Event)]) -> Text {
+  (most, connection) = first_highest(queue_peaks(options, events))
+  if most == 0 {
+    "none"
+  } else {
+    "at most {with_noun(most, "byte")}, on connection {connection}"
+  }
+}
+
+// The highest count, and the first connection that has it.
+fn first_highest(counts: [Int]) -> (Int, Int) {
+  highest = counts.max() else panic("every run has a connection")
+  (highest, counts.find(highest) else panic("the highest is among them"))
+}
+
+fn in_chunks(lengths: [Int]) -> Text {
+  "{with_noun(lengths.sum(), "byte")} in {with_noun(lengths.size, "chunk")}"
 }
 
 pub fn misuse_in(event: Event) -> Misuse? {

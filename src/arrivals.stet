@@ -1,0 +1,53 @@
+// How chunks arrive. No actor waits for them here, so they can't keep a run going or change the
+// order of its turns. Instead, an actor that has slept brings in all that have come due.
+import ./journal { Event, Journal }
+import ./options { Options }
+import ./timeline { Time, Timeline }
+import ./traffic { Chunk, Chunks }
+
+pub shared port Network = Arrivals { admit_next }
+
+// A connection's next chunk.
+data Upcoming { chunk: Chunk, connection: Int }
+
+fn is_sooner(a: Upcoming, b: Upcoming) -> Bool {
+  (a.chunk.arrival, a.connection) < (b.chunk.arrival, b.connection)
+}
+
+pub type Arrivals {
+  cancel_at: Duration?,
+  senders: List<Chunks>,  // By connection.
+  upcoming: Heap<Upcoming> = Heap(),
+}
+
+pub fn Arrivals.new(options: Options) -> Arrivals {
+  var arrivals = Arrivals {
+    cancel_at: options.cancel_at,
+    senders: List.filled_by(options.connections, connection => Chunks(options, connection)),
+  }
+
+  for connection in 0..options.connections { arrivals.send_next(connection) }
+  arrivals
+}
+
+// A chunk that's due at or after the cancel never arrives.
+fn Arrivals.send_next(edit self, connection: Int) {
+  chunk = @senders[connection].next() else return
+  if @cancel_at is some(delay) and chunk.arrival >= delay.micros() { return }
+  @upcoming.push(Upcoming { chunk, connection }, is_sooner)
+}
+
+// Brings in the earliest chunk that's due by `now`, and returns its event and the time of that.
+fn Arrivals.admit_next(edit self, now: Time) -> (Time, Event)? {
+  Upcoming { chunk, connection } = try @upcoming.peek()
+  if chunk.arrival > now { return none }
+  @upcoming.pop(is_sooner)
+  @send_next(connection)
+  (chunk.arrival, :queued(connection, chunk.length()))
+}
+
+// Call this after each sleep, before anything else happens, unless the run has ended.
+pub fn catch_up() {
+  now = Timeline.now()
+  while Network.admit_next(now) is some((time, event)) { Journal.add(time, event) }
+}
