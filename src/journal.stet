@@ -9,6 +9,7 @@ pub type Event =
   | gave_up(connection: Int)  // It was stalled at the cancel, so it had no request to cancel.
   | queued(connection: Int, length: Int)
   | posted(Completion)
+  | dequeued(loan: Loan, arrival: Time)  // That buffer got bytes of a chunk that arrived then.
   | joined_slot_line(connection: Int)
   | reaped(consumer: Int, batch: List<Completion>)
   | processed(consumer: Int, loan: Loan, length: Int)

@@ -1,6 +1,7 @@
 // The network's side: a task for each connection, which turns its chunks into completions.
 import ./arrivals
 import ./driver { Nic }
+import ./journal { record }
 import ./options { Options }
 import ./requests { Stalled }
 import ./slots { post_in_turn }
@@ -21,7 +22,10 @@ pub fn run(actor: Actor, options: Options, connection: Int) {
       posted = post_in_turn(actor, connection, () => Nic.deliver(connection, bytes))
       completion = posted else return
       Stalled.note_posted(options.group_of(connection), connection)
-      if completion.outcome is :data(_, _, length) { offset += length }
+      if completion.outcome is :data(loan, _, length) {
+        offset += length
+        record(:dequeued(loan, chunk.arrival))
+      }
     }
   }
 

@@ -28,6 +28,7 @@ test "a consumer that keeps up needs one request and one buffer" with scenarios 
       ring         at most 2 slots in use, 0 waits for a slot
       arrived      300 bytes in 3 chunks, 0 bytes left queued
       queues       at most 100 bytes, on connection 0
+      latency      median 0.005 ms, p99 0.005 ms, longest 0.005 ms
       misuse       none
       """)
   )
@@ -48,6 +49,7 @@ test "a slow consumer stalls its connection" with scenarios {
       ring         at most 2 slots in use, 0 waits for a slot
       arrived      300 bytes in 3 chunks, 0 bytes left queued
       queues       at most 200 bytes, on connection 0
+      latency      median 0.040 ms, p99 0.055 ms, longest 0.055 ms
       misuse       none
       """)
   )
@@ -68,6 +70,7 @@ test "a full ring holds data up, and isn't a stall" with scenarios {
       ring         at most 1 slot in use, 2 waits for a slot
       arrived      300 bytes in 3 chunks, 0 bytes left queued
       queues       at most 100 bytes, on connection 0
+      latency      median 0.040 ms, p99 0.055 ms, longest 0.055 ms
       misuse       none
       """)
   )
@@ -86,6 +89,7 @@ test "twins that compete for one slot get the same share" with scenarios {
     ring         at most 1 slot in use, 503 waits for a slot
     arrived      1,021,952 bytes in 998 chunks, 509,952 bytes left queued
     queues       at most 256,000 bytes, on connection 1
+    latency      median 1.260 ms, p99 2.480 ms, longest 2.510 ms
     misuse       none
     """
   with_tool(() => {
@@ -148,6 +152,7 @@ test "a completion that comes due at a reap waits behind those in line" with sce
     ring         at most 1 slot in use, 7 waits for a slot
     arrived      6,144 bytes in 6 chunks, 0 bytes left queued
     queues       at most 2,048 bytes, on connection 1
+    latency      median 0.020 ms, p99 0.040 ms, longest 0.040 ms
     misuse       none
     """
   with_tool(() => expect run_command("{exact} {arguments}") == printed(report))
@@ -183,6 +188,7 @@ test "each piece of a split chunk takes a turn of its own" with scenarios {
     ring         at most 2 slots in use, 12 waits for a slot
     arrived      30,000 bytes in 6 chunks, 12,952 bytes left queued
     queues       at most 7,952 bytes, on connection 1
+    latency      median 0.500 ms, p99 1.000 ms, longest 1.000 ms
     misuse       none
     """
   with_tool(() => expect run_command("{exact} {arguments}") == printed(report))
@@ -201,6 +207,7 @@ test "twins that compete for one buffer take turns" with scenarios {
     ring         at most 2 slots in use, 0 waits for a slot
     arrived      1,021,952 bytes in 998 chunks, 510,976 bytes left queued
     queues       at most 256,000 bytes, on connection 0
+    latency      median 1.260 ms, p99 2.480 ms, longest 2.500 ms
     misuse       none
     """
   with_tool(() => expect run_command("{exact} {arguments}") == printed(report))
@@ -243,6 +250,7 @@ test "one free buffer resumes one connection" with scenarios {
     ring         at most 4 slots in use, 0 waits for a slot
     arrived      3,072 bytes in 3 chunks, 0 bytes left queued
     queues       at most 1,024 bytes, on connection 0
+    latency      median 0.200 ms, p99 0.300 ms, longest 0.300 ms
     misuse       none
     """
   with_tool(() => expect run_command("{exact} {arguments}") == printed(report))
@@ -261,6 +269,7 @@ test "each group counts only its own resumed connections" with scenarios {
     ring         at most 16 slots in use, 0 waits for a slot
     arrived      12,288 bytes in 12 chunks, 0 bytes left queued
     queues       at most 1,024 bytes, on connection 0
+    latency      median 0.600 ms, p99 1.200 ms, longest 1.200 ms
     misuse       none
     """
   with_tool(() => expect run_command("{exact} {arguments}") == printed(report))
@@ -280,6 +289,7 @@ test "a lost buffer resumes no connection" with scenarios {
     ring         at most 8 slots in use, 0 waits for a slot
     arrived      6,144 bytes in 6 chunks, 2,048 bytes left queued
     queues       at most 1,024 bytes, on connection 0
+    latency      median 0.200 ms, p99 0.400 ms, longest 0.400 ms
     misuse       lost a buffer: 2 times, first at 0.110 ms
     """
   with_tool(() => expect run_command("{exact} {arguments}") == printed(report, 1))
@@ -312,6 +322,7 @@ test "a cancel ends the request, and what was posted is still processed" with sc
       ring         at most 1 slot in use, 0 waits for a slot
       arrived      200 bytes in 2 chunks, 0 bytes left queued
       queues       at most 100 bytes, on connection 0
+      latency      median 0.008 ms, p99 0.008 ms, longest 0.008 ms
       misuse       none
       """)
   )
@@ -330,6 +341,7 @@ test "a cancel stops every request at once, however crowded the ring is" with sc
     ring         at most 32 slots in use, 530 waits for a slot
     arrived      2,048,000 bytes in 2,000 chunks, 1,687,552 bytes left queued
     queues       at most 9,216 bytes, on connection 136
+    latency      median 5.150 ms, p99 9.470 ms, longest 9.560 ms
     misuse       none
     """
   with_tool(() => expect run_command("{exact} {arguments}") == printed(report))
@@ -350,6 +362,7 @@ test "data that's waiting for a slot at the cancel is never delivered" with scen
     ring         at most 1 slot in use, 7 waits for a slot
     arrived      4,096 bytes in 4 chunks, 2,048 bytes left queued
     queues       at most 1,024 bytes, on connection 0
+    latency      median 0.100 ms, p99 0.200 ms, longest 0.200 ms
     misuse       none
     """
   with_tool(() => expect run_command("{exact} {arguments}") == printed(report))
@@ -369,6 +382,7 @@ test "a connection whose close is waiting for a slot counts as canceled alone" w
     ring         at most 1 slot in use, 2 waits for a slot
     arrived      2,048 bytes in 2 chunks, 0 bytes left queued
     queues       at most 1,024 bytes, on connection 0
+    latency      median 0.100 ms, p99 0.190 ms, longest 0.190 ms
     misuse       none
     """
   with_tool(() => expect run_command("{exact} {arguments}") == printed(report))
@@ -389,6 +403,7 @@ test "the rest of a split chunk is never delivered after a cancel" with scenario
     ring         at most 2 slots in use, 3 waits for a slot
     arrived      30,000 bytes in 6 chunks, 21,808 bytes left queued
     queues       at most 10,904 bytes, on connection 0
+    latency      median 0.200 ms, p99 0.400 ms, longest 0.400 ms
     misuse       none
     """
   with_tool(() => expect run_command("{exact} {arguments}") == printed(report))
@@ -407,6 +422,7 @@ test "a chunk that arrives at the very time of the cancel is never delivered" wi
     ring         at most 2 slots in use, 0 waits for a slot
     arrived      4,096 bytes in 4 chunks, 0 bytes left queued
     queues       at most 1,024 bytes, on connection 0
+    latency      median 0.002 ms, p99 0.004 ms, longest 0.004 ms
     misuse       none
     """
   with_tool(() => expect run_command("{exact} {arguments}") == printed(report))
@@ -451,6 +467,7 @@ test "a stall ends at the cancel, though its final completion is read later" wit
     ring         at most 1 slot in use, 0 waits for a slot
     arrived      2,048 bytes in 2 chunks, 1,024 bytes left queued
     queues       at most 1,024 bytes, on connection 0
+    latency      median 0.100 ms, p99 0.100 ms, longest 0.100 ms
     misuse       none
     """
   with_tool(() => expect run_command("{exact} {arguments}") == printed(report))
@@ -471,6 +488,7 @@ test "a stall goes on if other data takes the buffer first, and ends at the canc
     ring         at most 1 slot in use, 5 waits for a slot
     arrived      6,144 bytes in 6 chunks, 4,096 bytes left queued
     queues       at most 3,072 bytes, on connection 1
+    latency      median 0.100 ms, p99 0.190 ms, longest 0.190 ms
     misuse       none
     """
   with_tool(() => expect run_command("{exact} {arguments}") == printed(report))
@@ -491,6 +509,7 @@ test "a stall ends at the cancel, though its final completion is posted later" w
     ring         at most 1 slot in use, 7 waits for a slot
     arrived      9,216 bytes in 9 chunks, 7,168 bytes left queued
     queues       at most 3,072 bytes, on connection 1
+    latency      median 0.100 ms, p99 0.200 ms, longest 0.200 ms
     misuse       none
     """
   with_tool(() => expect run_command("{exact} {arguments}") == printed(report))
@@ -513,6 +532,7 @@ test "a leak is reported, and so is the connection that it starves" with scenari
     ring         at most 1 slot in use, 0 waits for a slot
     arrived      200 bytes in 2 chunks, 100 bytes left queued
     queues       at most 100 bytes, on connection 0
+    latency      median 0.005 ms, p99 0.005 ms, longest 0.005 ms
     misuse       lost a buffer: 1 time, first at 0.015 ms
     """
   with_tool(
@@ -649,6 +669,7 @@ test "the example in README.md gives the report that's shown there" with scenari
     ring         at most 4 slots in use, 0 waits for a slot
     arrived      4,116,827 bytes in 4,000 chunks, 0 bytes left queued
     queues       at most 2,894 bytes, on connection 2
+    latency      median 0.034 ms, p99 0.091 ms, longest 0.130 ms
     misuse       none
     """
   with_tool(() => expect run_command("--buffers 4") == printed(report))

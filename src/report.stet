@@ -1,6 +1,7 @@
 // Adds up a run's events, and words the result.
-import ./completion { ByteCount, Completion, Ending }
+import ./completion { ByteCount, Completion, Ending, Loan }
 import ./journal { Event }
+import ./latencies { Latencies, Summary }
 import ./misuse { Misuse }
 import ./timeline { Time }
 
@@ -34,7 +35,9 @@ pub type Report {
   misuse: Map<Misuse, Incidents> = Map(),
   starved_count: Int = 0,
   arrived: Tally = Tally {},
-  queues: List<Gauge> = [],  // In bytes, by connection.
+  queues: List<Gauge> = [],                // In bytes, by connection.
+  arrival_times: Map<Loan, Time> = Map(),  // Of the buffers that have yet to be processed.
+  latencies: Latencies = Latencies(),
 
   // A stall lasts from when data finds its group dry until it gets a buffer, or is canceled. It may
   // span several requests, since others can reach a returned buffer first.
@@ -60,9 +63,12 @@ pub fn Report.add(edit self, time: Time, event: Event) {
       @change_queue(connection, length)
     }
     :posted(completion) => @add_posted(completion)
+    :dequeued(loan, arrival) => @arrival_times[loan] = arrival
     :joined_slot_line(_) => @slot_waits += 1
     :reaped(_, batch) => @slots_in_use.add(-batch.size)
-    :processed(_, _, length) => {
+    :processed(_, loan, length) => {
+      arrival = @arrival_times.swap_remove(loan) else panic("a buffer's bytes came from a queue")
+      @latencies.add(time - arrival)
       @bytes += length
       @buffers_processed += 1
     }
@@ -133,6 +139,7 @@ pub fn Report.lines(self) -> List<Text> {
     ("ring", @ring()),
     ("arrived", @arrivals()),
     ("queues", @fullest_queue()),
+    ("latency", @latency()),
   ]
   if not @has_misuse() { rows.push(("misuse", "none")) }
   for kind, incidents in @misuse { rows.push(("misuse", incidents.text(kind))) }
@@ -178,6 +185,11 @@ fn Report.arrivals(self) -> Text {
 fn Report.fullest_queue(self) -> Text {
   connection = @queues.find_max_by(queue => queue.peak) else return "none"
   "at most {counted(@queues[connection].peak, "byte")}, on connection {connection}"
+}
+
+fn Report.latency(self) -> Text {
+  Summary { median, p99, longest } = @latencies.summary() else return "none"
+  "median {milliseconds(median)}, p99 {milliseconds(p99)}, longest {milliseconds(longest)}"
 }
 
 fn Tally.text(self) -> Text { "{counted(@bytes, "byte")} in {counted(@chunks, "chunk")}" }

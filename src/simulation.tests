@@ -58,6 +58,7 @@ Auditor is Journal {
       }
       :queued(_, _) => {}  // The audit of queues follows the arrivals.
       :posted(completion) => @check_posted(completion)
+      :dequeued(_, _) => {}       // The audit of the figures works out each latency without this.
       :joined_slot_line(_) => {}  // The audit of deliveries follows the line for a slot.
       :reaped(consumer, batch) => @check_reaped(consumer, batch)
       :processed(consumer, loan, length) => {

@@ -13,7 +13,7 @@ fn describe(event: Event) -> Text? {
     :requested(request, group) => "{request_name(request)} is posted for group {group}"
     :canceled(_) => none  // Its final completion has the line.
     :gave_up(connection) => "connection {connection} is canceled while stalled"
-    :queued(_, _) => none
+    :queued(_, _) | :dequeued(_, _) => none
     :posted(completion) => describe_completion(completion)
     :joined_slot_line(connection) => "connection {connection} waits for a slot in the ring"
     :reaped(consumer, batch) => "consumer {consumer} reaps {batch.size}"

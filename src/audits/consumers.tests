@@ -103,7 +103,8 @@ fn Program.follow(edit self, event: Event) {
       @finish_job(consumer, loan)
     }
     :lost(consumer, loan) => @finish_job(consumer, loan)
-    :canceled(_) | :gave_up(_) | :queued(_, _) | :joined_slot_line(_) | :refused(_) => {}
+    :queued(_, _) | :dequeued(_, _) => {}
+    :canceled(_) | :gave_up(_) | :joined_slot_line(_) | :refused(_) => {}
   }
 }
 

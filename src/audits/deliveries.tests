@@ -92,7 +92,7 @@ fn Network.follow(edit self, time: Time, event: Event) {
       @check_posted(time, completion)
     }
     :reaped(_, batch) => @free_slots += batch.size
-    :queued(_, _) => {}
+    :queued(_, _) | :dequeued(_, _) => {}
     :gave_up(_) | :processed(_, _, _) | :returned(_, _) | :lost(_, _) | :refused(_) => {}
   }
 }

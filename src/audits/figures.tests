@@ -1,6 +1,6 @@
 // Works out the report that a run should have. It looks over the whole run for each figure, and
 // shares no code with the Report, which keeps running totals.
-import ../completion { Completion, Ending }
+import ../completion { Completion, Ending, Loan }
 import ../journal { Event }
 import ../misuse { Misuse }
 import ../options { Options }
@@ -30,6 +30,7 @@ pub fn report_lines(options: Options, events: [(Time, Event)]) -> List<Text> {
       + "{with_noun(waits, "wait")} for a slot",
     "arrived      {in_chunks(arrived)}, {with_noun(left, "byte")} left queued",
     "queues       {fullest_queue(options, events)}",
+    "latency      {latency(latencies(events))}",
   ]
   lines + misuse_lines(events)
 }
@@ -140,6 +141,35 @@ fn fullest_queue(options: Options, events: [(Time, Event)]) -> Text {
 fn first_highest(counts: [Int]) -> (Int, Int) {
   highest = counts.max() else panic("every run has a connection")
   (highest, counts.find(highest) else panic("the highest is among them"))
+}
+
+// It follows each byte from its arrival, through its queue, to its buffer.
+fn latencies(events: [(Time, Event)]) -> List<Time> {
+  var queued = Map<Int, Deque<Time>>(), arrivals = Map<Loan, Time>(), found = List<Time>()
+  for (time, event) in events {
+    if event is :queued(connection, length) {
+      for _ in 0..length { queued.get_or_insert(connection, Deque()).push_back(time) }
+    } else if event is :posted(it) and it.outcome is :data(loan, _, length) {
+      edit queue = queued.get(it.request.connection) else panic("data is queued first")
+      for _ in 0..length {
+        arrivals[loan] = queue.pop_front() else panic("data is queued first")
+      }
+    } else if event is :processed(_, loan, _) {
+      found.push(time - (arrivals.get(loan) else panic("data is posted first")))
+    }
+  }
+
+  found
+}
+
+fn latency(times: [Time]) -> Text {
+  longest = times.max() else return "none"
+  "median {in_ms(percentile(times, 50))}, p99 {in_ms(percentile(times, 99))}, "
+    + "longest {in_ms(longest)}"
+}
+
+fn percentile(times: [Time], percent: Int) -> Time {
+  times.sorted()[(times.size * percent).ceil_div(100) - 1]
 }
 
 fn in_chunks(lengths: [Int]) -> Text {

@@ -1,0 +1,39 @@
+// Exact percentiles. A run may have millions of latencies, so equal ones are counted together.
+import ./timeline { Time }
+
+pub type Latencies { counts: Map<Time, Int> = Map() }
+
+pub data Summary { median: Time, p99: Time, longest: Time }
+
+pub fn Latencies.new() -> Latencies { Latencies {} }
+
+pub fn Latencies.add(edit self, latency: Time) { @counts.increment(latency) }
+
+// Returns none if there are no latencies.
+pub fn Latencies.summary(self) -> Summary? {
+  var ascending = @counts.keys()
+  ascending.sort()
+  longest = try ascending.last()
+  Summary { median: @percentile(ascending, 50), p99: @percentile(ascending, 99), longest }
+}
+
+// The smallest latency that at least this share of them don't exceed.
+fn Latencies.percentile(self, ascending: [Time], percent: Int) -> Time {
+  total = @counts.values().sum()
+  var covered = 0
+  for latency in ascending {
+    covered += @counts.get(latency) else panic("each latency has a count")
+    if covered * 100 >= total * percent { return latency }
+  }
+
+  panic("the longest latency covers them all")
+}
+
+test "a percentile is the first latency to reach its share" {
+  (count, median, p99) = each((1, 1, 1), (2, 1, 2), (3, 2, 3), (100, 50, 99), (101, 51, 100))
+  var latencies = Latencies()
+  for latency in reverse 1..=count { latencies.add(latency) }
+  expect latencies.summary() == Summary { median, p99, longest: count }
+}
+
+expect Latencies().summary() is none
