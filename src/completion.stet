@@ -19,10 +19,12 @@ pub table Ending | description: Str {
 }
 
 pub type Outcome =
-  | data(loan: Loan, offset: Int, length: Int)  // `offset` is its place in the connection's stream.
+  // `offset` is its place in the connection's stream.
+  | data(loan: Loan, offset: ByteCount, length: Int)
   | final(Ending)
 
-pub data Completion { request: RequestId, outcome: Outcome }
+// `dropped` is how many bytes of the stream are missing just before its data, or its "closed".
+pub data Completion { request: RequestId, outcome: Outcome, dropped: ByteCount = 0 }
 
 pub fn Completion.is_final(self) -> Bool { @outcome is :final(_) }
 

@@ -1,7 +1,7 @@
 // The receive interface: one ring, its buffer groups, and the request on each connection. Nothing
 // here waits or knows the time.
 import ./buffers { Buffer, BufferCount, Group, State }
-import ./completion { Completion, Ending, Loan, RequestId }
+import ./completion { ByteCount, Completion, Ending, Loan, RequestId }
 import ./misuse { Misuse }
 import ./ring { Capacity, Ring }
 
@@ -22,7 +22,8 @@ type Status =
   | canceled               // Its final completion has yet to be posted.
   | idle(ending: Ending?)  // It has posted its final completion. It's none before any request.
 
-data Connection { request_count: Int = 0, status: Status = :idle(none), bytes_received: Int = 0 }
+// `position` is how much of its stream has been received, or told as dropped.
+data Connection { request_count: Int = 0, status: Status = :idle(none), position: ByteCount = 0 }
 
 // The result of an operation that posts a completion. If it doesn't, it changes nothing.
 pub type Attempt = posted(Completion) | no_request | ring_full
@@ -44,16 +45,22 @@ pub type Device {
   }
 
   // A completion's offset is the count of bytes that its connection had received before it, over
-  // all of its requests. So none is skipped or repeated.
+  // all of its requests, and of those that it's been told were dropped. So none is repeated, or
+  // skipped without notice.
   claim every i, completion in @ring.posted {
     if completion.outcome is :data(_, offset, _) {
-      offset == bytes_in(@ring.posted[..i], completion.request.connection)
+      offset == bytes_in(@ring.posted[..i], completion.request.connection) + completion.dropped
     }
+  }
+
+  // Only data and "closed" tell of dropped bytes.
+  claim every completion in @ring.posted {
+    if completion.outcome is :final(:out_of_buffers | :canceled) { completion.dropped == 0 }
   }
 
   // These facts let each method prove the rules above.
   claim every connection, state in @connections {
-    state.bytes_received == bytes_in(@ring.posted, connection)
+    state.position == bytes_in(@ring.posted, connection)
   }
   claim every completion in @ring.posted {
     if completion.outcome is :final(_) { has_ended(@connections, completion.request) }
@@ -157,11 +164,12 @@ spec fn has_no_clash(earlier: Completion, later: Completion) -> Bool {
   a.group != b.group or a.id != b.id or a.round < b.round
 }
 
-// How many of the connection's bytes the completions carry.
+// How many of the connection's bytes the completions carry, or say were dropped.
 spec fn bytes_in(completions: [Completion], connection: Int) -> Int {
   completions.sum(completion => match completion.outcome {
-    :data(_, _, length) if completion.request.connection == connection => length
-    else => 0
+    _ if completion.request.connection != connection => 0
+    :data(_, _, length) => completion.dropped + length
+    :final(_) => completion.dropped
   })
 }
 
@@ -251,8 +259,10 @@ pub fn Device.post_receive(edit self, connection: Int, group: Int) -> RequestId 
 }
 
 // Puts as many of the bytes as fit in one buffer. If the group is dry it takes none of them, and
-// ends the request.
-pub fn Device.deliver(edit self, connection: Int, bytes: [u8]) -> Attempt {
+// ends the request without telling of the bytes that were `dropped` just before them.
+pub fn Device.deliver(edit self, connection: Int, bytes: [u8], dropped: ByteCount = 0) -> Attempt {
+  require dropped >= 0
+
   claim is_answered(
     old self,
     self,
@@ -273,6 +283,7 @@ pub fn Device.deliver(edit self, connection: Int, bytes: [u8]) -> Attempt {
       :data(loan, _, length) => (old @groups)[group].has(loan, :free)
         and length == min(bytes.size, @buffer_size)
         and @groups[group].buffers[loan.id].bytes == bytes[..length]
+        and completion.dropped == dropped
       :final(ending) => ending is :out_of_buffers and (old @groups)[group].is_dry()
     }
   }
@@ -283,15 +294,18 @@ pub fn Device.deliver(edit self, connection: Int, bytes: [u8]) -> Attempt {
   :open(group) = @connections[connection].status else panic("an open request has a group")
   piece = bytes.first_items(@buffer_size)
   loan = @groups[group].fill(piece) else return @end(request, :out_of_buffers)
-  offset = @connections[connection].bytes_received
-  @connections[connection].bytes_received += piece.size
+  offset = @connections[connection].position + dropped
+  @connections[connection].position = offset + piece.size
 
-  completion = Completion { request, outcome: :data(loan, offset, piece.size) }
+  completion = Completion { request, outcome: :data(loan, offset, piece.size), dropped }
   @ring.post(completion)
   :posted(completion)
 }
 
-pub fn Device.close(edit self, connection: Int) -> Attempt {
+// `dropped` counts the bytes that were dropped after the last that was delivered.
+pub fn Device.close(edit self, connection: Int, dropped: ByteCount = 0) -> Attempt {
+  require dropped >= 0
+
   claim is_answered(
     old self,
     self,
@@ -299,10 +313,12 @@ pub fn Device.close(edit self, connection: Int) -> Attempt {
     result,
     is_due: (old @connections)[connection].status is :open(_),
   )
-  claim if result is :posted(completion) { completion.outcome is :final(:closed) }
+  claim if result is :posted(completion) {
+    completion.outcome is :final(:closed) and completion.dropped == dropped
+  }
 
   request = @open_request(connection) else return :no_request
-  @end(request, :closed)
+  @end(request, :closed, dropped)
 }
 
 // Stops the request at once, however full the ring is. `post_canceled` then ends it. It's no
@@ -339,14 +355,16 @@ pub fn Device.post_canceled(edit self, connection: Int) -> Attempt {
   @end(RequestId { connection, number: state.request_count }, :canceled)
 }
 
-fn Device.end(edit self, request: RequestId, ending: Ending) -> Attempt {
+fn Device.end(edit self, request: RequestId, ending: Ending, dropped: ByteCount = 0) -> Attempt {
+  require dropped == 0 or ending is :closed
   require @connections[request.connection].request_count == request.number
   require @connections[request.connection].status is not :idle(_)
   require (@connections[request.connection].status is :canceled) == (ending is :canceled)
 
   if @ring.free_slots() == 0 { return :ring_full }
   @connections[request.connection].status = :idle(ending)
-  completion = Completion { request, outcome: :final(ending) }
+  @connections[request.connection].position += dropped
+  completion = Completion { request, outcome: :final(ending), dropped }
   @ring.post(completion)
   :posted(completion)
 }

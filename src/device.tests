@@ -52,6 +52,20 @@ test "a dry group ends a request, which a returned buffer doesn't revive" {
   expect device.reap_all() == [:data(loan(0, round: 1), 1, 1)]
 }
 
+test "data and a close tell of dropped bytes, and a dry group leaves that to the next request" {
+  var device = small_device(buffers: 1)
+  _ = device.post_receive(0, 0)
+  expect device.deliver(0, "ab", dropped: 5) is :posted(first) and first.dropped == 5
+  expect device.deliver(0, "c", dropped: 3) is :posted(dry) and dry.dropped == 0
+  expect device.reap_all() == [:data(loan(0), 5, 2), :final(:out_of_buffers)]
+
+  device.give_back(loan(0))
+  _ = device.post_receive(0, 0)
+  expect device.deliver(0, "c", dropped: 3) is :posted(second) and second.dropped == 3
+  expect device.close(0, dropped: 7) is :posted(last) and last.dropped == 7
+  expect device.reap_all() == [:data(loan(0, round: 1), 10, 1), :final(:closed)]
+}
+
 test "connections that name one group share its buffers" {
   var device = small_device(buffers: 1)
   for connection in 0..2 {

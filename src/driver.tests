@@ -35,23 +35,24 @@ data Model {
   taken: Set<Loan> = Set(),
 }
 
-// Posts the ending, or else four bytes of data.
+// Posts the ending, or else four bytes of data that come after one that was dropped.
 fn Model.complete(edit self, connection: Int, ending: Ending?) -> Attempt {
   if not @is_open[connection] { return :no_request }
   if @is_canceled[connection] != (ending == :canceled) { return :no_request }
   if @ring.size == 2 { return :ring_full }
 
-  var outcome = Outcome.final(ending else :out_of_buffers)
+  var outcome = Outcome.final(ending else :out_of_buffers), dropped = 0
   if ending is none and @free.pop() is some(loan) {
-    outcome = :data(loan, @offsets[connection], 4)
-    @offsets[connection] += 4
+    dropped = 1
+    outcome = :data(loan, @offsets[connection] + 1, 4)
+    @offsets[connection] += 5
   } else {
     @is_open[connection] = false
   }
 
   request = RequestId { connection, number: @request_counts[connection] }
-  @ring.push(Completion { request, outcome })
-  :posted(Completion { request, outcome })
+  @ring.push(Completion { request, outcome, dropped })
+  :posted(Completion { request, outcome, dropped })
 }
 
 fn Model.apply(edit self, operation: Operation) -> Answer {
@@ -137,7 +138,7 @@ fn perform(operation: Operation) -> Answer {
   match operation {
     :post(connection) => _ = Nic.post_receive(connection, 0) catch _ { return :refused }
     :give_back(loan) => Nic.give_back(loan) catch _ { return :refused }
-    :deliver(connection) => return noted(Nic.deliver(connection, "data"))
+    :deliver(connection) => return noted(Nic.deliver(connection, "data", dropped: 1))
     :cancel(request) => Nic.cancel(request)
     :post_canceled(connection) => return noted(Nic.post_canceled(connection))
     :reap(limit) => return :batch(without_leases(reap(limit)))
@@ -203,7 +204,7 @@ test "a lease that's given back frees its buffer, and one that's lost doesn't"
     with Nic = Device(Layout { ..layout, buffers_per_group: 1 }) {
   is_lost = each(false, true)
   _ = Nic.post_receive(0, 0)
-  _ = Nic.deliver(0, "data")
+  _ = Nic.deliver(0, "data", dropped: 0)
   batch = reap(5)
   for reaped in take batch {
     lease = take reaped.lease else panic("data has a lease")

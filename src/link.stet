@@ -19,7 +19,7 @@ pub fn run(actor: Actor, options: Options, connection: Int) {
       if not wait_for_request(actor, connection) { return }
 
       bytes = stream_bytes(connection, offset, min(Int(chunk.end - offset), options.buffer_size))
-      posted = post_in_turn(actor, connection, () => Nic.deliver(connection, bytes))
+      posted = post_in_turn(actor, connection, () => Nic.deliver(connection, bytes, dropped: 0))
       completion = posted else return
       Stalled.note_posted(options.group_of(connection), connection)
       if completion.outcome is :data(loan, _, length) {
@@ -32,7 +32,7 @@ pub fn run(actor: Actor, options: Options, connection: Int) {
   // A cancel at time 0 has to go first, though a connection with no chunks hasn't slept yet.
   if options.cancel_at == 0s { actor.sleep_until(0) }
   if not wait_for_request(actor, connection) { return }
-  _ = post_in_turn(actor, connection, () => Nic.close(connection))
+  _ = post_in_turn(actor, connection, () => Nic.close(connection, dropped: 0))
 }
 
 // Returns false if the connection never gets another request.

@@ -108,7 +108,7 @@ fn Auditor.check_cancel(self, time: Time, event: Event) {
 }
 
 fn Auditor.check_posted(edit self, completion: Completion) {
-  Completion { request, outcome } = completion
+  Completion { request, outcome, dropped: _ } = completion
   if @endings.has(request) { @has_posted_after_final = true }
   @ring.push_back(completion)
   expect @ring.size <= @options.ring

@@ -30,7 +30,8 @@ fn describe_completion(completion: Completion) -> Text {
     :final(ending) => "FINAL, {ending.description}"
   }
 
-  "{request_name(completion.request)} completes: {detail}"
+  notice = if completion.dropped == 0 { "" } else { ", after {completion.dropped} dropped" }
+  "{request_name(completion.request)} completes: {detail}{notice}"
 }
 
 fn request_name(request: RequestId) -> Text { "request {request.connection}.{request.number}" }

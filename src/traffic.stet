@@ -5,8 +5,8 @@ import ./options { Jitter, Options }
 import ./timeline { Time }
 
 // Each byte depends on its connection and its offset, so a consumer can tell if it got another's.
-pub fn stream_bytes(connection: Int, offset: Int, length: Size) -> List<u8> {
-  start = u64(offset) +% (u64(connection) *% 0x1_0000_01b3)
+pub fn stream_bytes(connection: Int, offset: ByteCount, length: Size) -> List<u8> {
+  start = u64.wrap(offset) +% (u64(connection) *% 0x1_0000_01b3)
   List.filled_by(length, i => u8(((start +% u64(i)) *% 0x9e37_79b9_7f4a_7c15) >> 56))
 }
 

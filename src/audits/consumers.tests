@@ -118,7 +118,8 @@ fn Program.finish_job(edit self, consumer: Int, loan: Loan) {
 
 // Only data takes time, so a consumer reads its batch at once as far as the next buffer.
 fn Program.read_on(edit self, consumer: Int) {
-  while @consumers[consumer].unread.pop_front() is some(Completion { request, outcome }) {
+  while @consumers[consumer].unread.pop_front()
+      is some(Completion { request, outcome, dropped: _ }) {
     match outcome {
       :data(loan, _, length) => {
         done_at = @time + @consumers[consumer].dice.vary_time(@options.work)

@@ -69,7 +69,7 @@ fn count_ended(posted: [Completion], ending: Ending) -> Int {
 fn stall_lengths(events: [(Time, Event)], end: Time) -> List<Time> {
   var since = Map<Int, Time>(), lengths = List<Time>()
   for (time, event) in events {
-    :posted(Completion { request, outcome }) = event else continue
+    :posted(Completion { request, outcome, dropped: _ }) = event else continue
     if outcome is :final(:out_of_buffers) { _ = since.get_or_insert(request.connection, time) }
     if outcome is :data(_, _, _) and since.swap_remove(request.connection) is some(start) {
       lengths.push(time - start)
