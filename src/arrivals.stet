@@ -1,11 +1,14 @@
-// How chunks arrive. No actor waits for them here, so they can't keep a run going or change the
-// order of its turns. Instead, an actor that has slept brings in all that have come due.
+// How chunks arrive in their queues. No actor waits for them here, so they can't keep a run going
+// or change the order of its turns. Instead, an actor that has slept brings in all that have come
+// due.
+import ./completion { ByteCount }
 import ./journal { Event, Journal }
 import ./options { Options }
+import ./queue { Queue }
 import ./timeline { Time, Timeline }
 import ./traffic { Chunk, Chunks }
 
-pub shared port Network = Arrivals { admit_next }
+pub shared port Network = Arrivals { admit_next, front, remove }
 
 // A connection's next chunk.
 data Upcoming { chunk: Chunk, connection: Int }
@@ -16,14 +19,18 @@ fn is_sooner(a: Upcoming, b: Upcoming) -> Bool {
 
 pub type Arrivals {
   cancel_at: Duration?,
-  senders: List<Chunks>,  // By connection.
   upcoming: Heap<Upcoming> = Heap(),
+
+  // These are by connection.
+  senders: List<Chunks>,
+  queues: List<Queue>,
 }
 
 pub fn Arrivals.new(options: Options) -> Arrivals {
   var arrivals = Arrivals {
     cancel_at: options.cancel_at,
     senders: List.filled_by(options.connections, connection => Chunks(options, connection)),
+    queues: List.filled(options.connections, Queue(options.queue)),
   }
 
   for connection in 0..options.connections { arrivals.send_next(connection) }
@@ -43,8 +50,15 @@ fn Arrivals.admit_next(edit self, now: Time) -> (Time, Event)? {
   if chunk.arrival > now { return none }
   @upcoming.pop(is_sooner)
   @send_next(connection)
-  (chunk.arrival, :queued(connection, chunk.length()))
+
+  length = chunk.length()
+  is_kept = @queues[connection].offer(length)
+  (chunk.arrival, if is_kept { :queued(connection, length) } else { :dropped(connection, length) })
 }
+
+fn Arrivals.front(self, connection: Int) -> ByteCount { @queues[connection].front() }
+
+fn Arrivals.remove(edit self, connection: Int, length: Int) { @queues[connection].remove(length) }
 
 // Call this after each sleep, before anything else happens, unless the run has ended.
 pub fn catch_up() {

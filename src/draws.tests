@@ -13,6 +13,7 @@ pub data Draw {
   chunks: Some,
   chunk_size: Few,
   gap: Some,
+  spare_queue: Some,  // How far a queue's limit is above the smallest.
   groups: Few,
   buffers: Few,
   buffer_size: Few,
@@ -25,12 +26,14 @@ pub data Draw {
   seed: Int,
 }
 
+// A test that calls this runs both with and without a limit on the queues.
 pub fn Draw.options(self) -> Options {
   Options {
     connections: @connections,
     chunks: @chunks,
     chunk_size: @chunk_size,
     gap: @gap * 1us,
+    queue: each(none, 1 + @spare_queue),
     groups: @groups,
     buffers: @buffers,
     buffer_size: @buffer_size,

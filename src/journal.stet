@@ -8,6 +8,7 @@ pub type Event =
   | canceled(RequestId)       // Its final completion may be posted later.
   | gave_up(connection: Int)  // It was stalled at the cancel, so it had no request to cancel.
   | queued(connection: Int, length: Int)
+  | dropped(connection: Int, length: Int)
   | posted(Completion)
   | dequeued(loan: Loan, arrival: Time)  // That buffer got bytes of a chunk that arrived then.
   | joined_slot_line(connection: Int)

@@ -28,6 +28,7 @@ test "a consumer that keeps up needs one request and one buffer" with scenarios 
       ring         at most 2 slots in use, 0 waits for a slot
       arrived      300 bytes in 3 chunks, 0 bytes left queued
       queues       at most 100 bytes, on connection 0
+      drops        none
       latency      median 0.005 ms, p99 0.005 ms, longest 0.005 ms
       misuse       none
       """)
@@ -49,6 +50,7 @@ test "a slow consumer stalls its connection" with scenarios {
       ring         at most 2 slots in use, 0 waits for a slot
       arrived      300 bytes in 3 chunks, 0 bytes left queued
       queues       at most 200 bytes, on connection 0
+      drops        none
       latency      median 0.040 ms, p99 0.055 ms, longest 0.055 ms
       misuse       none
       """)
@@ -70,6 +72,7 @@ test "a full ring holds data up, and isn't a stall" with scenarios {
       ring         at most 1 slot in use, 2 waits for a slot
       arrived      300 bytes in 3 chunks, 0 bytes left queued
       queues       at most 100 bytes, on connection 0
+      drops        none
       latency      median 0.040 ms, p99 0.055 ms, longest 0.055 ms
       misuse       none
       """)
@@ -89,6 +92,7 @@ test "twins that compete for one slot get the same share" with scenarios {
     ring         at most 1 slot in use, 503 waits for a slot
     arrived      1,021,952 bytes in 998 chunks, 509,952 bytes left queued
     queues       at most 256,000 bytes, on connection 1
+    drops        none
     latency      median 1.260 ms, p99 2.480 ms, longest 2.510 ms
     misuse       none
     """
@@ -152,6 +156,7 @@ test "a completion that comes due at a reap waits behind those in line" with sce
     ring         at most 1 slot in use, 7 waits for a slot
     arrived      6,144 bytes in 6 chunks, 0 bytes left queued
     queues       at most 2,048 bytes, on connection 1
+    drops        none
     latency      median 0.020 ms, p99 0.040 ms, longest 0.040 ms
     misuse       none
     """
@@ -188,6 +193,7 @@ test "each piece of a split chunk takes a turn of its own" with scenarios {
     ring         at most 2 slots in use, 12 waits for a slot
     arrived      30,000 bytes in 6 chunks, 12,952 bytes left queued
     queues       at most 7,952 bytes, on connection 1
+    drops        none
     latency      median 0.500 ms, p99 1.000 ms, longest 1.000 ms
     misuse       none
     """
@@ -207,6 +213,7 @@ test "twins that compete for one buffer take turns" with scenarios {
     ring         at most 2 slots in use, 0 waits for a slot
     arrived      1,021,952 bytes in 998 chunks, 510,976 bytes left queued
     queues       at most 256,000 bytes, on connection 0
+    drops        none
     latency      median 1.260 ms, p99 2.480 ms, longest 2.500 ms
     misuse       none
     """
@@ -250,6 +257,7 @@ test "one free buffer resumes one connection" with scenarios {
     ring         at most 4 slots in use, 0 waits for a slot
     arrived      3,072 bytes in 3 chunks, 0 bytes left queued
     queues       at most 1,024 bytes, on connection 0
+    drops        none
     latency      median 0.200 ms, p99 0.300 ms, longest 0.300 ms
     misuse       none
     """
@@ -269,6 +277,7 @@ test "each group counts only its own resumed connections" with scenarios {
     ring         at most 16 slots in use, 0 waits for a slot
     arrived      12,288 bytes in 12 chunks, 0 bytes left queued
     queues       at most 1,024 bytes, on connection 0
+    drops        none
     latency      median 0.600 ms, p99 1.200 ms, longest 1.200 ms
     misuse       none
     """
@@ -289,6 +298,7 @@ test "a lost buffer resumes no connection" with scenarios {
     ring         at most 8 slots in use, 0 waits for a slot
     arrived      6,144 bytes in 6 chunks, 2,048 bytes left queued
     queues       at most 1,024 bytes, on connection 0
+    drops        none
     latency      median 0.200 ms, p99 0.400 ms, longest 0.400 ms
     misuse       lost a buffer: 2 times, first at 0.110 ms
     """
@@ -322,6 +332,7 @@ test "a cancel ends the request, and what was posted is still processed" with sc
       ring         at most 1 slot in use, 0 waits for a slot
       arrived      200 bytes in 2 chunks, 0 bytes left queued
       queues       at most 100 bytes, on connection 0
+      drops        none
       latency      median 0.008 ms, p99 0.008 ms, longest 0.008 ms
       misuse       none
       """)
@@ -341,6 +352,7 @@ test "a cancel stops every request at once, however crowded the ring is" with sc
     ring         at most 32 slots in use, 530 waits for a slot
     arrived      2,048,000 bytes in 2,000 chunks, 1,687,552 bytes left queued
     queues       at most 9,216 bytes, on connection 136
+    drops        none
     latency      median 5.150 ms, p99 9.470 ms, longest 9.560 ms
     misuse       none
     """
@@ -362,6 +374,7 @@ test "data that's waiting for a slot at the cancel is never delivered" with scen
     ring         at most 1 slot in use, 7 waits for a slot
     arrived      4,096 bytes in 4 chunks, 2,048 bytes left queued
     queues       at most 1,024 bytes, on connection 0
+    drops        none
     latency      median 0.100 ms, p99 0.200 ms, longest 0.200 ms
     misuse       none
     """
@@ -382,6 +395,7 @@ test "a connection whose close is waiting for a slot counts as canceled alone" w
     ring         at most 1 slot in use, 2 waits for a slot
     arrived      2,048 bytes in 2 chunks, 0 bytes left queued
     queues       at most 1,024 bytes, on connection 0
+    drops        none
     latency      median 0.100 ms, p99 0.190 ms, longest 0.190 ms
     misuse       none
     """
@@ -403,6 +417,7 @@ test "the rest of a split chunk is never delivered after a cancel" with scenario
     ring         at most 2 slots in use, 3 waits for a slot
     arrived      30,000 bytes in 6 chunks, 21,808 bytes left queued
     queues       at most 10,904 bytes, on connection 0
+    drops        none
     latency      median 0.200 ms, p99 0.400 ms, longest 0.400 ms
     misuse       none
     """
@@ -422,6 +437,7 @@ test "a chunk that arrives at the very time of the cancel is never delivered" wi
     ring         at most 2 slots in use, 0 waits for a slot
     arrived      4,096 bytes in 4 chunks, 0 bytes left queued
     queues       at most 1,024 bytes, on connection 0
+    drops        none
     latency      median 0.002 ms, p99 0.004 ms, longest 0.004 ms
     misuse       none
     """
@@ -467,6 +483,7 @@ test "a stall ends at the cancel, though its final completion is read later" wit
     ring         at most 1 slot in use, 0 waits for a slot
     arrived      2,048 bytes in 2 chunks, 1,024 bytes left queued
     queues       at most 1,024 bytes, on connection 0
+    drops        none
     latency      median 0.100 ms, p99 0.100 ms, longest 0.100 ms
     misuse       none
     """
@@ -488,6 +505,7 @@ test "a stall goes on if other data takes the buffer first, and ends at the canc
     ring         at most 1 slot in use, 5 waits for a slot
     arrived      6,144 bytes in 6 chunks, 4,096 bytes left queued
     queues       at most 3,072 bytes, on connection 1
+    drops        none
     latency      median 0.100 ms, p99 0.190 ms, longest 0.190 ms
     misuse       none
     """
@@ -509,6 +527,7 @@ test "a stall ends at the cancel, though its final completion is posted later" w
     ring         at most 1 slot in use, 7 waits for a slot
     arrived      9,216 bytes in 9 chunks, 7,168 bytes left queued
     queues       at most 3,072 bytes, on connection 1
+    drops        none
     latency      median 0.100 ms, p99 0.200 ms, longest 0.200 ms
     misuse       none
     """
@@ -532,6 +551,7 @@ test "a leak is reported, and so is the connection that it starves" with scenari
     ring         at most 1 slot in use, 0 waits for a slot
     arrived      200 bytes in 2 chunks, 100 bytes left queued
     queues       at most 100 bytes, on connection 0
+    drops        none
     latency      median 0.005 ms, p99 0.005 ms, longest 0.005 ms
     misuse       lost a buffer: 1 time, first at 0.015 ms
     """
@@ -646,6 +666,7 @@ test "a value out of range is refused, by its option's name" with scenarios {
     ("--chunk-size", "0"),
     ("--chunks", "-1"),
     ("--gap", "-1ms"),
+    ("--queue", "0"),
     ("--jitter", "100"),
     ("--misuse", "other"),
     ("--misuse-every", "0"),
@@ -669,6 +690,7 @@ test "the example in README.md gives the report that's shown there" with scenari
     ring         at most 4 slots in use, 0 waits for a slot
     arrived      4,116,827 bytes in 4,000 chunks, 0 bytes left queued
     queues       at most 2,894 bytes, on connection 2
+    drops        none
     latency      median 0.034 ms, p99 0.091 ms, longest 0.130 ms
     misuse       none
     """
@@ -691,6 +713,7 @@ fn command_line(chosen: Options) -> Text {
     "--misuse-every {chosen.misuse_every}",
   ]
   for kind in chosen.misuse { words.push("--misuse {kind.name.replace("_", "-")}") }
+  if chosen.queue is some(limit) { words.push("--queue {limit}") }
   if chosen.cancel_at is some(delay) { words.push("--cancel-at {delay.micros()}us") }
   words.join(" ")
 }

@@ -35,6 +35,8 @@ pub type Report {
   misuse: Map<Misuse, Incidents> = Map(),
   starved_count: Int = 0,
   arrived: Tally = Tally {},
+  dropped: Tally = Tally {},
+  drop_counts: List<Int> = [],             // In chunks, by connection.
   queues: List<Gauge> = [],                // In bytes, by connection.
   arrival_times: Map<Loan, Time> = Map(),  // Of the buffers that have yet to be processed.
   latencies: Latencies = Latencies(),
@@ -61,6 +63,12 @@ pub fn Report.add(edit self, time: Time, event: Event) {
     :queued(connection, length) => {
       @arrived.add(length)
       @change_queue(connection, length)
+    }
+    :dropped(connection, length) => {
+      @arrived.add(length)
+      @dropped.add(length)
+      @drop_counts.grow_to(connection + 1, 0)
+      @drop_counts[connection] += 1
     }
     :posted(completion) => @add_posted(completion)
     :dequeued(loan, arrival) => @arrival_times[loan] = arrival
@@ -139,6 +147,7 @@ pub fn Report.lines(self) -> List<Text> {
     ("ring", @ring()),
     ("arrived", @arrivals()),
     ("queues", @fullest_queue()),
+    ("drops", @drops()),
     ("latency", @latency()),
   ]
   if not @has_misuse() { rows.push(("misuse", "none")) }
@@ -185,6 +194,11 @@ fn Report.arrivals(self) -> Text {
 fn Report.fullest_queue(self) -> Text {
   connection = @queues.find_max_by(queue => queue.peak) else return "none"
   "at most {counted(@queues[connection].peak, "byte")}, on connection {connection}"
+}
+
+fn Report.drops(self) -> Text {
+  connection = @drop_counts.find_max_by(count => count) else return "none"
+  "{@dropped.text()}, worst {@drop_counts[connection].with_commas()} on connection {connection}"
 }
 
 fn Report.latency(self) -> Text {

@@ -19,10 +19,11 @@ shared type Auditor {
   groups: Map<RequestId, Int> = Map(),
   endings: Map<RequestId, Ending> = Map(),
   ring: Deque<Completion> = Deque(),
-  holders: Map<(Int, Int), Holder> = Map(),   // By group and buffer id.
-  bytes_posted: Map<Int, Int> = Map(),        // By connection.
-  finished: Set<Int> = Set(),                 // The connections that have closed or been canceled.
-  returned_ids: Map<Int, List<Int>> = Map(),  // By group, those that haven't been used again.
+  holders: Map<(Int, Int), Holder> = Map(),    // By group and buffer id.
+  bytes_posted: Map<Int, Int> = Map(),         // By connection.
+  bytes_told_dropped: Map<Int, i128> = Map(),  // By connection.
+  finished: Set<Int> = Set(),                  // The connections that have closed or been canceled.
+  returned_ids: Map<Int, List<Int>> = Map(),   // By group, those that haven't been used again.
   bytes_processed: Int = 0,
   has_posted_after_final: Bool = false,
 }
@@ -56,7 +57,7 @@ Auditor is Journal {
           .all(request => request.connection != connection or @endings.has(request))
         expect @finished.add(connection)
       }
-      :queued(_, _) => {}  // The audit of queues follows the arrivals.
+      :queued(_, _) | :dropped(_, _) => {}  // The audit of queues follows the arrivals.
       :posted(completion) => @check_posted(completion)
       :dequeued(_, _) => {}       // The audit of the figures works out each latency without this.
       :joined_slot_line(_) => {}  // The audit of deliveries follows the line for a slot.
@@ -108,7 +109,8 @@ fn Auditor.check_cancel(self, time: Time, event: Event) {
 }
 
 fn Auditor.check_posted(edit self, completion: Completion) {
-  Completion { request, outcome, dropped: _ } = completion
+  Completion { request, outcome, dropped } = completion
+  @bytes_told_dropped.get_or_insert(request.connection, 0) += dropped
   if @endings.has(request) { @has_posted_after_final = true }
   @ring.push_back(completion)
   expect @ring.size <= @options.ring
@@ -123,7 +125,8 @@ fn Auditor.check_posted(edit self, completion: Completion) {
       }
 
       edit posted = @bytes_posted.get_or_insert(request.connection, 0)
-      expect offset == posted and 1 <= length <= @options.buffer_size
+      expect offset == posted + @bytes_told_dropped.get_or_insert(request.connection, 0)
+      expect 1 <= length <= @options.buffer_size
       posted += length
     }
     :final(ending) => {
@@ -152,10 +155,13 @@ fn Auditor.expect_settled(self) {
   expect @bytes_processed == @bytes_posted.values().sum()
 }
 
+// All that was sent, that is, apart from drops that the program was told of.
 fn Auditor.expect_all_received(self) {
   for connection in 0..@options.connections {
     sent = queues.chunks_sent(@options, connection).sum(chunk => chunk.length)
-    expect (@bytes_posted.get(connection) else 0) == sent
+    dropped = figures.dropped_by(@events, connection).sum()
+    expect (@bytes_posted.get(connection) else 0) == sent - dropped
+    expect (@bytes_told_dropped.get(connection) else 0) == dropped
   }
 
   expect @endings.values().count(ending => ending is :closed) == @options.connections
@@ -196,6 +202,7 @@ fn audit(options: Options) -> Auditor {
   }
 
   queues.expect_on_time(options, auditor.events)
+  queues.expect_right_drops(options, auditor.events)
   deliveries.expect_on_time(options, auditor.events)
   consumers.expect_on_time(options, auditor.events)
   auditor.expect_mistakes_on_schedule()
@@ -203,7 +210,7 @@ fn audit(options: Options) -> Auditor {
   auditor
 }
 
-test "any run keeps the rules, and receives all that was sent" (draw: Draw) {
+test "any run keeps the rules, and receives all that it doesn't drop" (draw: Draw) {
   auditor = audit(draw.options())
   auditor.expect_settled()
   auditor.expect_all_received()

@@ -14,6 +14,7 @@ fn describe(event: Event) -> Text? {
     :canceled(_) => none  // Its final completion has the line.
     :gave_up(connection) => "connection {connection} is canceled while stalled"
     :queued(_, _) | :dequeued(_, _) => none
+    :dropped(connection, length) => "connection {connection} drops a chunk, length {length}"
     :posted(completion) => describe_completion(completion)
     :joined_slot_line(connection) => "connection {connection} waits for a slot in the ring"
     :reaped(consumer, batch) => "consumer {consumer} reaps {batch.size}"

@@ -68,6 +68,7 @@ buffers      at most 16 in use
 ring         at most 1,000 slots in use, 0 waits for a slot
 arrived      20,480,000 bytes in 20,000 chunks, 0 bytes left queued
 queues       at most 20,480 bytes, on connection 108
+drops        none
 latency      median 99.550 ms, p99 197.080 ms, longest 199.060 ms
 misuse       none
 END

@@ -103,7 +103,7 @@ fn Program.follow(edit self, event: Event) {
       @finish_job(consumer, loan)
     }
     :lost(consumer, loan) => @finish_job(consumer, loan)
-    :queued(_, _) | :dequeued(_, _) => {}
+    :queued(_, _) | :dropped(_, _) | :dequeued(_, _) => {}
     :canceled(_) | :gave_up(_) | :joined_slot_line(_) | :refused(_) => {}
   }
 }

@@ -4,16 +4,15 @@ import ../completion { Completion }
 import ../journal { Event }
 import ../options { Options }
 import ../timeline { Time }
-import ../traffic { Dice }
+import ./queues { Sent }
 
 // As much of a chunk as goes in one buffer.
 data Piece { arrival: Time, length: Int }
 
-fn pieces_sent(options: Options, connection: Int) -> Deque<Piece> {
-  var dice = Dice.for_connection(options, connection), arrival: Time = 0, pieces = Deque<Piece>()
-  for _ in 0..options.chunks {
-    arrival += dice.vary_time(options.gap)
-    size = dice.vary(options.chunk_size)
+fn pieces_of(options: Options, chunks: [Sent]) -> Deque<Piece> {
+  var pieces = Deque<Piece>()
+  for chunk in chunks {
+    Sent { arrival, length: size, connection: _ } = chunk
     for _ in 0..size / options.buffer_size {
       pieces.push_back(Piece { arrival, length: options.buffer_size })
     }
@@ -30,7 +29,8 @@ type Network {
 
   // These are by connection.
   unposted: List<Deque<Piece>>,
-  ready_since: List<Time>,  // When it last got a request or posted a completion.
+  last_arrival: List<Time>,  // Even if that chunk is dropped.
+  ready_since: List<Time>,   // When it last got a request or posted a completion.
 
   // Of the completions posted so far, the latest time that one came due.
   latest_served: Time = 0,
@@ -42,9 +42,17 @@ type Network {
 }
 
 pub fn expect_on_time(options: Options, events: [(Time, Event)]) {
-  unposted = List.filled_by(options.connections, connection => pieces_sent(options, connection))
+  unposted = List.filled_by(options.connections, connection => {
+    pieces_of(options, queues.chunks_not_dropped(options, events, connection))
+  })
+
+  last_arrival = List.filled_by(options.connections, connection => {
+    queues.chunks_sent(options, connection).last()?.arrival else 0
+  })
+
   ready_since = List.filled(options.connections, Time(0))
-  var network = Network { free_slots: options.ring, unposted, ready_since }, previous: Time = 0
+  var network = Network { free_slots: options.ring, unposted, last_arrival, ready_since }
+  var previous: Time = 0
   for (time, event) in events {
     if previous < time { network.expect_nothing_due_before(time) }
     network.follow(time, event)
@@ -54,8 +62,8 @@ pub fn expect_on_time(options: Options, events: [(Time, Event)]) {
 
 // When an open request has its next data to post, or else has posted it all and can close.
 fn Network.due_time(self, connection: Int) -> Time {
-  piece = @unposted[connection].first() else return @ready_since[connection]
-  max(piece.arrival, @ready_since[connection])
+  arrival = @unposted[connection].first()?.arrival else @last_arrival[connection]
+  max(arrival, @ready_since[connection])
 }
 
 // Only a full ring can hold up a completion that's due, and that's counted as a wait.
@@ -92,7 +100,7 @@ fn Network.follow(edit self, time: Time, event: Event) {
       @check_posted(time, completion)
     }
     :reaped(_, batch) => @free_slots += batch.size
-    :queued(_, _) | :dequeued(_, _) => {}
+    :queued(_, _) | :dropped(_, _) | :dequeued(_, _) => {}
     :gave_up(_) | :processed(_, _, _) | :returned(_, _) | :lost(_, _) | :refused(_) => {}
   }
 }
@@ -116,7 +124,7 @@ fn Network.check_posted(edit self, time: Time, completion: Completion) {
     :data(_, _, length) =>
       expect queue.pop_front() is some(piece) and piece.arrival <= time and piece.length == length
     :final(:out_of_buffers) => expect queue.first() is some(piece) and piece.arrival <= time
-    :final(:closed) => expect queue.is_empty()
+    :final(:closed) => expect queue.is_empty() and @last_arrival[connection] <= time
     :final(:canceled) => expect @canceled.swap_remove(connection)
   }
 

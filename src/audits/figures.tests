@@ -16,7 +16,12 @@ pub fn report_lines(options: Options, events: [(Time, Event)]) -> List<Text> {
   cancel = cancel_time(options, end)
   waits = events.count(((_, event)) => event is :joined_slot_line(_))
   arrived = events.filter_map(((time, event)) => queues.arrival_in(time, event)?.length)
-  left = arrived.sum() - lengths.sum()
+  left = List
+    .filled_by(
+      options.connections,
+      connection => events.sum(((_, it)) => bytes_queued(it, connection)),
+    )
+    .sum()
 
   lines: List<Text> = [
     "time         {in_ms(end)}, simulated",
@@ -30,6 +35,7 @@ pub fn report_lines(options: Options, events: [(Time, Event)]) -> List<Text> {
       + "{with_noun(waits, "wait")} for a slot",
     "arrived      {in_chunks(arrived)}, {with_noun(left, "byte")} left queued",
     "queues       {fullest_queue(options, events)}",
+    "drops        {drops(options, events)}",
     "latency      {latency(latencies(events))}",
   ]
   lines + misuse_lines(events)
@@ -135,6 +141,21 @@ fn fullest_queue(options: Options, events: [(Time, Event)]) -> Text {
   } else {
     "at most {with_noun(most, "byte")}, on connection {connection}"
   }
+}
+
+// The lengths of the chunks that the connection dropped.
+pub fn dropped_by(events: [(Time, Event)], connection: Int) -> List<Int> {
+  events.filter_map(((_, event)) => match event {
+    :dropped(owner, length) if owner == connection => length
+    else => none
+  })
+}
+
+fn drops(options: Options, events: [(Time, Event)]) -> Text {
+  dropped = List.filled_by(options.connections, connection => dropped_by(events, connection))
+  (worst, connection) = first_highest(dropped.map(lengths => lengths.size))
+  if worst == 0 { return "none" }
+  "{in_chunks(dropped.flat_map(it => it))}, worst {worst.with_commas()} on connection {connection}"
 }
 
 // The highest count, and the first connection that has it.

@@ -1,5 +1,5 @@
-// Audits which chunks arrive, and when. It has the whole run to look at, so it knows where that
-// ends.
+// Audits which chunks arrive and when, which are dropped, and what the program is told of those.
+import ../completion { Completion }
 import ../journal { Event }
 import ../options { Options }
 import ../timeline { Time }
@@ -16,8 +16,14 @@ pub fn chunks_sent(options: Options, connection: Int) -> List<Sent> {
 }
 
 pub fn arrival_in(time: Time, event: Event) -> Sent? {
-  :queued(connection, length) = event else return none
-  Sent { arrival: time, connection, length }
+  match event {
+    :queued(connection, length) | :dropped(connection, length) => Sent {
+      arrival: time,
+      connection,
+      length,
+    }
+    else => none
+  }
 }
 
 // Just the chunks that are due before the cancel and by the run's end arrive, in order.
@@ -40,4 +46,67 @@ pub fn expect_on_time(options: Options, events: [(Time, Event)]) {
       busy_at = time
     }
   }
+}
+
+// A queued byte: its place in the stream, and how many were dropped just before it.
+data Byte { place: Int, after_dropped: Int }
+
+data Stream { queued: Deque<Byte> = Deque(), arrived: Int = 0, dropped_lately: Int = 0 }
+
+// Follows each byte through its queue.
+pub fn expect_right_drops(options: Options, events: [(Time, Event)]) {
+  var streams = List.filled(options.connections, Stream {})
+  for (_, event) in events {
+    match event {
+      :queued(connection, length) => {
+        streams[connection].keep(length)
+        if options.queue is some(limit) { expect streams[connection].queued.size <= limit }
+      }
+      :dropped(connection, length) => {
+        edit stream = streams[connection]
+        expect options.queue is some(limit) and stream.queued.size + length > limit
+        stream.arrived += length
+        stream.dropped_lately += length
+      }
+      :posted(completion) => streams[completion.request.connection].check_posted(completion)
+      else => {}
+    }
+  }
+}
+
+fn Stream.keep(edit self, length: Int) {
+  for _ in 0..length {
+    @queued.push_back(Byte { place: @arrived, after_dropped: @dropped_lately })
+    @arrived += 1
+    @dropped_lately = 0
+  }
+}
+
+fn Stream.check_posted(edit self, completion: Completion) {
+  match completion.outcome {
+    :data(_, offset, length) => for i in 0..length {
+      expect @queued.pop_front() is some(byte)
+        and byte.place == offset + i
+        and byte.after_dropped == if i == 0 { completion.dropped } else { 0 }
+    }
+    :final(:closed) => expect @queued.is_empty() and completion.dropped == @dropped_lately
+    :final(:out_of_buffers | :canceled) => expect completion.dropped == 0
+  }
+}
+
+// The connection's chunks that weren't dropped, including any that never arrived.
+pub fn chunks_not_dropped(
+  options: Options,
+  events: [(Time, Event)],
+  connection: Int,
+) -> List<Sent> {
+  var rest = Deque.of(chunks_sent(options, connection)), kept = List<Sent>()
+  for (time, event) in events {
+    if arrival_in(time, event) is some(chunk) and chunk.connection == connection {
+      expect rest.pop_front() == chunk
+      if event is :queued(_, _) { kept.push(chunk) }
+    }
+  }
+
+  kept + rest.into_list()
 }
