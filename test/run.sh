@@ -76,3 +76,21 @@ END
 # All but the first 16 of these stall, and each of those needs just one more request.
 expect_exit 0 --connections 32000 --chunks 1 --ring 32768 --work 1ms
 expect_text '63,984: 32,000 closed, 31,984 out of buffers'
+
+# Overload with no stall shows in the queues and the latency.
+expect_exit 0 --connections 64 --gap 500us --buffers 64 --jitter 0
+diff - out <<'END'
+time         640.580 ms, simulated
+received     65,536,000 bytes in 64,000 buffers
+throughput   102.31 MB/s, 99,909 buffers/s
+connections  64 closed, 0 canceled
+requests     64: 64 closed, 0 out of buffers, 0 canceled
+stalls       none
+buffers      at most 56 in use
+ring         at most 32 slots in use, 63,968 waits for a slot
+arrived      65,536,000 bytes in 64,000 chunks, 0 bytes left queued
+queues       at most 224,256 bytes, on connection 16
+drops        none
+latency      median 70.260 ms, p99 138.870 ms, longest 140.580 ms
+misuse       none
+END
