@@ -28,12 +28,15 @@ pub data Draw {
 
 // A test that calls this runs both with and without a limit on the queues.
 pub fn Draw.options(self) -> Options {
+  Options { ..@unlimited(), queue: each(none, 1 + @spare_queue) }
+}
+
+pub fn Draw.unlimited(self) -> Options {
   Options {
     connections: @connections,
     chunks: @chunks,
     chunk_size: @chunk_size,
     gap: @gap * 1us,
-    queue: each(none, 1 + @spare_queue),
     groups: @groups,
     buffers: @buffers,
     buffer_size: @buffer_size,

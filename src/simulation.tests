@@ -274,6 +274,25 @@ test "a cancel changes nothing before its time, and stops all unless it's after 
   }
 }
 
+test "a limit at the unlimited run's peak changes nothing, and any lower one drops something" (
+  draw: Draw,
+  misuse: List<Misuse>,
+  misuse_every: Few,
+  at: Some?,
+  share: Some,
+) {
+  chosen = Options { ..draw.unlimited(), misuse, misuse_every, cancel_at: at.map(n => n * 3us) }
+  events = audit(chosen).events
+  peak = figures.queue_peaks(chosen, events).max() else panic("every run has a connection")
+  limit = max(1, each(peak, peak - 1, peak * share / 8))
+  limited = audit(Options { ..chosen, queue: limit }).events
+  if limit >= peak {
+    expect limited == events
+  } else {
+    expect limited.any(((_, event)) => event is :dropped(_, _))
+  }
+}
+
 // It takes long lines, and several reaps in one microsecond, to tell most wrong orders from the
 // right one.
 test "a crowd takes fair turns" (
@@ -329,6 +348,7 @@ test "a longer run keeps the rules too" {
     ring: 4,
     batch: 3,
     cancel_at: each(none, 12ms),
+    queue: each(none, 20),
   })
 
   auditor.expect_settled()
