@@ -18,16 +18,26 @@ pub type Queue {
   claim @size == @spans.items().sum(span => span.end - span.start)
 
   // The spans are in order, and don't overlap.
-  claim every i in 0..@spans.size { @spans[i].start < @spans[i].end <= @arrived }
-  claim every later in 0..@spans.size {
-    every earlier in 0..later { @spans[earlier].end < @spans[later].start }
-  }
+  claim every span in @spans.items() { span.start < span.end <= @arrived }
+  claim is_in_order(@spans.items())
 
   claim every method { @limit == old @limit }
 
+spec fn is_in_order(spans: [Span]) -> Bool {
+  every later in 0..spans.size {
+    every earlier in 0..later { spans[earlier].end < spans[later].start }
+  }
+}
+
+proof fn rest_follows_first(spans: [Span]) {
+  require spans.size > 0 and is_in_order(spans)
+  claim is_in_order(spans[1..])
+  claim every span in spans[1..] { spans[0].end < span.start }
+}
+
 // Whether the byte at that place in the stream is queued.
 spec fn Queue.holds(self, place: ByteCount) -> Bool {
-  any i in 0..@spans.size { @spans[i].start <= place < @spans[i].end }
+  @spans.items().any(span => span.start <= place < span.end)
 }
 
 pub fn Queue.new(limit: Limit?) -> Queue {
@@ -80,7 +90,14 @@ pub fn Queue.remove(edit self, length: Int) {
     @holds(place) == ((old self).holds(place) and place >= (old self).front() + length)
   }
 
+  spec before = @spans.items()
   @size -= length
-  @spans[0].start += length
-  if @spans[0].start == @spans[0].end { @spans.pop_front() }
+  if length < @spans[0].end - @spans[0].start {
+    @spans[0].start += length
+  } else {
+    @spans.pop_front()
+    prove before == [before[0]] + @spans.items()
+    prove @spans.items() == before[1..]
+    proof rest_follows_first(before)
+  }
 }
