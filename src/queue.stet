@@ -29,12 +29,6 @@ spec fn is_in_order(spans: [Span]) -> Bool {
   }
 }
 
-proof fn rest_follows_first(spans: [Span]) {
-  require spans.size > 0 and is_in_order(spans)
-  claim is_in_order(spans[1..])
-  claim every span in spans[1..] { spans[0].end < span.start }
-}
-
 // Whether the byte at that place in the stream is queued.
 spec fn Queue.holds(self, place: ByteCount) -> Bool {
   @spans.items().any(span => span.start <= place < span.end)
@@ -90,14 +84,10 @@ pub fn Queue.remove(edit self, length: Int) {
     @holds(place) == ((old self).holds(place) and place >= (old self).front() + length)
   }
 
-  spec before = @spans.items()
   @size -= length
   if length < @spans[0].end - @spans[0].start {
     @spans[0].start += length
   } else {
     @spans.pop_front()
-    prove before == [before[0]] + @spans.items()
-    prove @spans.items() == before[1..]
-    proof rest_follows_first(before)
   }
 }
