@@ -94,3 +94,30 @@ drops        none
 latency      median 70.260 ms, p99 138.870 ms, longest 140.580 ms
 misuse       none
 END
+
+# README.md sizes a queue for that run. Its peak is just enough.
+overload='--connections 64 --gap 500us --buffers 64 --jitter 0'
+mv out unlimited
+expect_exit 0 $overload --queue 224256
+cmp unlimited out
+expect_exit 0 $overload --queue 224255
+expect_text '49,152 bytes in 48 chunks'
+expect_exit 0 $overload --queue 4096
+expect_text 'at most 4,096 bytes, on connection 0'
+expect_text '14,073,856 bytes in 13,744 chunks, worst 215 on connection 16'
+expect_text 'median 2.750 ms, p99 3.070 ms, longest 3.100 ms'
+
+# A million completions, one every 10 us until the cancel, while nearly as many chunks are dropped.
+# The last drop comes just before the last completion, which leaves 999 chunks queued.
+expect_exit 0 --connections 1 --consumers 1 --chunks 1000000000 --gap 5us --work 10us --buffers 1 \
+  --queue 1024000 --cancel-at 10s --jitter 0
+expect_text '1,024,000,000 bytes in 1,000,000 buffers'
+expect_text '1,999,999 chunks, 1,022,976 bytes left queued'
+expect_text '999,000 chunks, worst 999,000 on connection 0'
+
+# A million of the largest chunks, and a queue that takes more than 32 bits to count.
+expect_exit 0 --connections 1 --chunks 1000000 --chunk-size 4294967295 --gap 0s --jitter 0 \
+  --queue 12884901885 --cancel-at 1us
+expect_text '4,294,967,295,000,000 bytes in 1,000,000 chunks'
+expect_text 'at most 12,884,901,885 bytes, on connection 0'
+expect_text 'worst 999,997 on connection 0'
