@@ -1,11 +1,11 @@
 # ringsim
 
-Simulates a multishot receive interface, so that you can try it before you build it. A request names a group of buffers. Each chunk that arrives on its connection takes one of them and posts a completion to a shared ring, until the connection closes, the group runs dry or the request is canceled. Consumers on several tasks reap the completions, process the bytes and return the buffers.
+Simulates a multishot receive interface, so that you can try it before you build it. A request names a group of buffers. Each chunk that arrives on its connection joins a queue, and from there takes one of them and posts a completion to a shared ring, until the connection closes, the group runs dry or the request is canceled. Consumers on several tasks reap the completions, process the bytes and return the buffers.
 
 Time is simulated, to the microsecond. The report measures the design and not your machine, and the same options always give the same report.
 
 ## Running it
-`stet build` writes the program to tmp/main. `tmp/main --help` lists the options, which set the traffic, the groups, the ring and the consumers.
+`stet build` writes the program to tmp/main. `tmp/main --help` lists the options, which set the traffic, the queues, the groups, the ring and the consumers.
 
     $ tmp/main --buffers 4
     time         50.707 ms, simulated
@@ -16,9 +16,15 @@ Time is simulated, to the microsecond. The report measures the design and not yo
     stalls       454: 13.281 ms in all, longest 0.065 ms
     buffers      at most 4 in use
     ring         at most 4 slots in use, 0 waits for a slot
+    arrived      4,116,827 bytes in 4,000 chunks, 0 bytes left queued
+    queues       at most 2,894 bytes, on connection 2
+    drops        none
+    latency      median 0.034 ms, p99 0.091 ms, longest 0.130 ms
     misuse       none
 
-A *stall* lasts from when data finds its group dry until that data gets a buffer, or until the cancel time. The total adds up the stalls of all connections. Data only looks for a buffer once the ring has a slot for it, so a small ring can hide a shortage of buffers. Read the stalls together with the waits for a slot.
+A *stall* lasts from when data finds its group dry until that data gets a buffer, or until the cancel time. The total adds up the stalls of all connections. Data only looks for a buffer once the ring has a slot for it, so a small ring can hide a shortage of buffers. Read the stalls together with the waits for a slot and the queues.
+
+Every byte that *arrived* was received, dropped or left queued. A buffer's *latency* runs from its chunk's arrival until it has been processed, so it leaves out data that was dropped or left queued.
 
 Completions that wait for a slot take turns. So do a group's stalled connections, which get one new request for each free buffer. But no buffer is set aside, so data on any open request may take it first. The new request then ends "out of buffers", and its connection goes to the back of the line. Under overload this can happen to one connection again and again, and that shows as the longest stall. With `--connections 3 --buffers 2 --gap 10us --work 5us --consumers 1 --jitter 0`, one stall lasts 9.990 ms of a 15.010 ms run.
 
@@ -31,20 +37,49 @@ In a trace, request 0.2 is connection 0's second request, and buffer 0.5 is id 5
 
 It exits with 0 after a clean run, 1 if there was misuse, 2 for a wrong option, and 101 if its output can't be written.
 
-A million completions take about 2 s. Each connection needs about 3 KB, or more if it's waiting with a large chunk. Each buffer of every group needs about 50 bytes even if it's never used. A run that doesn't fit in memory exits with 102, or is killed by the system.
+A million completions take 2 to 3 s, or about 5 s with 20,000 connections. Every chunk that arrives is counted, at about 20 million a second, even if it's dropped or left queued. Each connection needs about 3 KB, or more if it's waiting with a large chunk. Each buffer of every group needs about 50 bytes even if it's never used, and each distinct latency about 70. Queued bytes take no memory, apart from a little for each gap that drops leave among them. A run that doesn't fit in memory exits with 102, or is killed by the system.
+
+## Sizing a queue
+`--queue N` limits each connection's queue to N bytes, and drops any chunk that would take it past that. First run without it:
+
+    $ tmp/main --connections 64 --gap 500us --buffers 64 --jitter 0
+    ...
+    queues       at most 224,256 bytes, on connection 16
+    drops        none
+    latency      median 70.260 ms, p99 138.870 ms, longest 140.580 ms
+
+That peak is the smallest queue that loses nothing in this run. `--queue 224256` gives the very same output, and `--queue 224255` drops 48 chunks. With jitter the peak varies, so try several values of `--seed`, and a longer run.
+
+A peak that keeps pace with `--chunks`, as this one does, means that the consumers can't keep up, and no queue is large enough. A smaller one then trades data for latency:
+
+    $ tmp/main --connections 64 --gap 500us --buffers 64 --jitter 0 --queue 4096
+    ...
+    queues       at most 4,096 bytes, on connection 0
+    drops        14,073,856 bytes in 13,744 chunks, worst 215 on connection 16
+    latency      median 2.750 ms, p99 3.070 ms, longest 3.100 ms
+
+The program is told of drops, so that it doesn't parse across missing bytes. The next kept chunk's first completion says how many bytes are missing before it, or else "closed" does. A trace shows that as "after 128 dropped".
 
 ## What's proved
 These hold for any sequence of operations on the device (src/device.stet, src/ring.stet and src/buffers.stet):
 - After a completion marked final, its request produces nothing more.
 - An open request gets its completion whenever it's given data or a close and the ring has room. It only ends for its own close, its own cancel or a dry group.
 - A cancel stops an open request at once, however full the ring is. From then on it can post only its final "canceled".
-- A completion's buffer holds the bytes that were delivered, and they don't change until it's returned. Its offset is the count of bytes that its connection had received before it.
+- A completion's buffer holds the bytes that were delivered, and they don't change until it's returned. Its offset is the count of bytes that its connection had received before it, plus those that it and earlier completions say were dropped.
+- Data and "closed" tell of just the count of dropped bytes that the device was given with them. No other completion tells of any.
 - A buffer id is only in a second completion if it has been returned since the first.
 - Only a return frees a buffer, and it frees no other. A lost buffer stays lost.
 - A return or a read is accepted if the buffer is marked taken for that same completion. Otherwise it's refused, and changes nothing.
 - Reaping returns completions in the order they were posted, with none skipped or repeated. Nothing else takes one out of the ring.
 - The count of free slots is exact, and from 0 to the capacity, even when the counters wrap.
 - The count of a group's free buffers is exact.
+
+These hold for any sequence of operations on a connection's queue (src/queue.stet):
+- It never holds more than its limit.
+- A chunk is kept whole if it fits, and otherwise dropped whole. Neither changes the bytes that are already queued.
+- Bytes leave it in order, from the front, and only when they're removed.
+
+That each chunk is offered at its arrival time, that just the posted bytes are removed, and that the device is given the right count of dropped bytes are only tested.
 
 These hold for the way that consumers use it (src/driver.stet):
 - A reap hands over just the completions that left the ring, in order, and marks just their buffers as taken. No other code advances the head or marks a buffer as taken.
@@ -55,8 +90,11 @@ The compiler also checks that a run doesn't read the machine's clock or its rand
 The proofs say what an operation does if it returns, and don't rule out a panic. Nor do they say when the simulation calls each operation, from which task, or with which bytes.
 
 ## What's only tested
-Runs with generated options are audited event by event (src/simulation.tests and src/audits/). Nearly all are small, with up to 16 connections of 8 chunks. The audits check that:
-- All that's sent arrives, unless it's canceled or its whole group is lost, and every request gets its final completion.
+Runs with generated options are audited event by event (src/simulation.tests and src/audits/). Nearly all are small, with up to 16 connections of 8 chunks, and they run both with and without `--queue`. The audits check that:
+- Just the chunks that are due before the cancel and by the run's end arrive, each before any completion in its microsecond.
+- Just the chunks that don't fit are dropped. Each kept byte is posted once and in order, or left queued, and each completion tells of just the drops that it should.
+- A limit at the unlimited run's peak changes no event, and a lower one drops something.
+- All that's sent is received or dropped, unless it's canceled or its whole group is lost, and every request gets its final completion.
 - Data is posted as soon as it has arrived and has a request, a buffer and a slot, and no sooner. Each wait for a slot is counted once.
 - Completions that wait for a slot are posted in the order that they began to wait, and none loses a slot to one that came due after it.
 - Stalled connections get new requests when NOTES.md says, and in that order. Each has a free buffer that no other is counting on, and none stays in line while there's such a buffer.
@@ -68,4 +106,4 @@ Runs with generated options are audited event by event (src/simulation.tests and
 Concurrent posts, cancels, reaps and returns are compared with a sequential model. A few fixed cases test the trace, the options' limits, the largest sizes, and that a run is the same in any order of its tasks.
 
 ## What's checked as it runs
-In every run, consumers compare each buffer with the bytes that were sent. The device checks that a buffer is posted when a reap takes it, and still taken when its consumer reads, returns or loses it. A completion has to find a free slot when its turn comes. A failure of any of these would be a bug in the simulator, and stops it.
+In every run, consumers compare each buffer with the bytes that were sent at its offset, which also checks the drops that they were told of. The queue checks that the bytes for one completion have no drop among them. The device checks that a buffer is posted when a reap takes it, and still taken when its consumer reads, returns or loses it. A completion has to find a free slot when its turn comes. A failure of any of these would be a bug in the simulator, and stops it.
