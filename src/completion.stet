@@ -1,7 +1,6 @@
 // What the device tells the program through the ring.
 
-// A count of a stream's bytes. Bytes that are never delivered cost no memory, so this is wide
-// enough that no run can overflow it.
+// A count of a stream's bytes. A few billion of the largest chunks would overflow an Int.
 pub type ByteCount = i128
 
 // The `number`th receive request that was posted on a connection, counting from 1.
