@@ -1,7 +1,7 @@
 # Notes
 
 ## Open questions about the spec
-None.
+- "Drops don't keep a run with starved connections going." Does that cover another connection that still has an open request, and only chunks that will be dropped? We take it that it doesn't: the run waits for that one's "closed", since every request has to get a final completion (rule 1).
 
 ## Rules that must always hold
 1. After a completion marked final, its request produces nothing more. Every request gets exactly one.
@@ -47,6 +47,6 @@ None.
 - A cancel leaves completions that are already in the ring to be processed. Canceling a request that has ended isn't misuse.
 - Misuse is refused and changes nothing, apart from a leak, whose buffer is never used again. A connection whose whole group is lost is reported as starved, and the run still ends.
 - A run's time is that of its last event. A cancel after that changes nothing, even if the run ended with starved connections. An earlier one counts those as canceled.
-- A starved connection's chunks go on arriving up to and including the run's last microsecond, but don't keep the run going, even if they're dropped. Later ones never arrive. A connection with an open request isn't starved, so the run waits for its "closed" even if all its remaining chunks are dropped.
+- A starved connection's chunks go on arriving up to and including the run's last microsecond, but don't keep the run going, even if they're dropped. Later ones never arrive.
 - In the report, "arrived" includes dropped chunks, and "left queued" totals all queues at the end. "queues" is the most that any one queue held, and "worst" the most chunks that any one connection dropped. Ties go to the lowest connection number, which is written without commas, as in the trace.
 - Each processed buffer, even a leaked one, has a latency: from its chunk's arrival until it has been processed. The median is exactly the smallest latency that at least 50% of them don't exceed, and p99 the same for 99%.
