@@ -1,7 +1,7 @@
 # Notes
 
 ## Open questions about the spec
-- "Drops don't keep a run with starved connections going." Does that cover another connection that still has an open request, and only chunks that will be dropped? We take it that it doesn't: the run waits for that one's "closed", since every request has to get a final completion (rule 1).
+- With `--coalesce`, a completion "goes on into the chunks that are queued behind it". What if `--queue` has dropped a chunk between two of those? We take it that the completion stops at the drop, even with room in its buffer, and the next one tells of it. A completion can only tell of a drop before its first byte, so going on would break rule 12.
 
 ## Rules that must always hold
 1. After a completion marked final, its request produces nothing more. Every request gets exactly one.
@@ -17,16 +17,21 @@
 11. Every byte that arrives is received, dropped or left queued, exactly once.
 12. Consumers get just the kept bytes, in order, and never get bytes from beyond a drop without being told.
 13. No queue ever holds more than `--queue` allows. A limit equal to the unlimited run's peak gives that run's very output, and any smaller one drops something.
+14. No completion is longer than a buffer, or has bytes of two connections.
+15. A run in which no queue ever holds parts of two chunks gives the same output with and without `--coalesce`.
 
 ## Other rules
 - Data is posted as soon as it has arrived and has a request, a buffer and a slot. An idle consumer reaps it at once, and reads its batch in order.
 - A full ring makes a completion wait for a slot, and ends no request.
 - Completions that wait for a slot form one line, in the order in which they began to wait. They're posted in that order, each as soon as there's room, and none loses its place.
 - A completion that comes due is posted at once if the ring has more free slots than there are completions in that line. Otherwise it joins the back and counts as one wait, even if it's posted later in the same microsecond.
-- Each piece of a split chunk, and each final completion, takes a turn of its own. It comes due no sooner than its connection's previous completion is posted.
+- Each completion takes a turn of its own, even if it's final or holds the rest of a split chunk. It comes due no sooner than its connection's previous completion is posted.
 - A final completion carries no data. It says why the request ended.
 - A group is dry when data arrives and finds no free buffer, and not as soon as the last one is taken. That data stays on the connection for the next request.
-- A chunk that's larger than a buffer is split over several, with a completion for each.
+- A chunk that's larger than a buffer is split over several, with a completion for each. Without `--coalesce`, a completion stops at the end of its chunk.
+- With `--coalesce`, a data completion goes on into the chunks behind it on its connection, until its buffer is full, the queue is empty or it comes to a drop. The rest of a chunk stays queued, and begins the next completion.
+- Such a completion's bytes are chosen when it's posted, so they include what arrived during a stall or a wait for a slot, even in that very microsecond. It never waits for more.
+- However many chunks it holds, a completion has one buffer, one slot, one turn, one `--work` and one line in the trace, which shows its whole length.
 - A connection has one open request at most. Connection `c` uses group `c` modulo the number of groups.
 - A connection's chunks arrive on schedule however far behind the consumers are. Each joins its queue, even if it's posted at once, and its bytes leave piece by piece as their completions are posted.
 - A queue has no limit unless `--queue` gives one, of at least 1 byte. A chunk that would take it past that is dropped whole.
@@ -48,5 +53,6 @@
 - Misuse is refused and changes nothing, apart from a leak, whose buffer is never used again. A connection whose whole group is lost is reported as starved, and the run still ends.
 - A run's time is that of its last event. A cancel after that changes nothing, even if the run ended with starved connections. An earlier one counts those as canceled.
 - A starved connection's chunks go on arriving up to and including the run's last microsecond, but don't keep the run going, even if they're dropped. Later ones never arrive.
-- In the report, "arrived" includes dropped chunks, and "left queued" totals all queues at the end. "queues" is the most that any one queue held, and "worst" the most chunks that any one connection dropped. Ties go to the lowest connection number, which is written without commas, as in the trace.
-- Each processed buffer, even a leaked one, has a latency: from its chunk's arrival until it has been processed. The median is exactly the smallest latency that at least 50% of them don't exceed, and p99 the same for 99%.
+- A run with starved connections still waits for every other connection's "closed", even if all its remaining chunks will be dropped.
+- In the report, "arrived" counts chunks as they were sent, including dropped ones, and "left queued" totals all queues at the end. "queues" is the most that any one queue held, and "worst" the most chunks that any one connection dropped. Ties go to the lowest connection number, which is written without commas, as in the trace.
+- Each processed buffer, even a leaked one, has a latency: from the arrival of its oldest byte until it has been processed. The median is exactly the smallest latency that at least 50% of them don't exceed, and p99 the same for 99%.
