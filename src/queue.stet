@@ -75,6 +75,17 @@ pub fn Queue.front(self) -> ByteCount {
   @spans.first()?.start else @arrived
 }
 
+// How many bytes can leave the front together: all that are queued, as far as the first drop.
+pub fn Queue.unbroken_size(self) -> ByteCount {
+  claim result >= 0 and not @holds(@front() + result)
+  claim every place: ByteCount {
+    if @front() <= place < @front() + result { @holds(place) }
+  }
+
+  first = @spans.first() else return 0
+  first.end - first.start
+}
+
 // Takes bytes from the front. They can't have a drop among them.
 pub fn Queue.remove(edit self, length: Int) {
   require @spans.first() is some(first) and 0 < length <= first.end - first.start

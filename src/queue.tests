@@ -11,6 +11,17 @@ test "a chunk that just fits is kept, and the front skips one that doesn't" {
   expect queue.front() == 9
 }
 
+test "the unbroken bytes span chunks, and stop at a drop" {
+  var queue = Queue(6)
+  expect queue.unbroken_size() == 0
+  expect queue.offer(2) and queue.offer(3) and not queue.offer(2) and queue.offer(1)
+  expect queue.unbroken_size() == 5
+  queue.remove(4)
+  expect queue.unbroken_size() == 1
+  queue.remove(1)
+  expect queue.front() == 7 and queue.unbroken_size() == 1
+}
+
 test "chunks with no drop between them share one span" {
   var queue = Queue(none)
   for _ in 0..100 { expect queue.offer(7) }
@@ -33,6 +44,11 @@ test "it matches a list of each queued byte's place" (room: Some?, steps: List<S
       _ = places.remove(0)
     }
 
-    expect queue.front() == (places.first() else arrived)
+    front = places.first() else arrived
+    expect queue.front() == front
+
+    var unbroken = 0
+    while places.has(front + unbroken) { unbroken += 1 }
+    expect queue.unbroken_size() == unbroken
   }
 }
