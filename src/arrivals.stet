@@ -8,7 +8,7 @@ import ./queue { Queue }
 import ./timeline { Time, Timeline }
 import ./traffic { Chunk, Chunks }
 
-pub shared port Network = Arrivals { admit_next, front, remove }
+pub shared port Network = Arrivals { admit_next, front, unbroken_size, remove }
 
 // A connection's next chunk.
 data Upcoming { chunk: Chunk, connection: Int }
@@ -57,6 +57,10 @@ fn Arrivals.admit_next(edit self, now: Time) -> (Time, Event)? {
 }
 
 fn Arrivals.front(self, connection: Int) -> ByteCount { @queues[connection].front() }
+
+fn Arrivals.unbroken_size(self, connection: Int) -> ByteCount {
+  @queues[connection].unbroken_size()
+}
 
 fn Arrivals.remove(edit self, connection: Int, length: Int) { @queues[connection].remove(length) }
 

@@ -31,6 +31,7 @@ pub fn Draw.options(self) -> Options {
   Options { ..@unlimited(), queue: each(none, 1 + @spare_queue) }
 }
 
+// A test that calls this, or `options`, runs both with and without coalescing.
 pub fn Draw.unlimited(self) -> Options {
   Options {
     connections: @connections,
@@ -40,6 +41,7 @@ pub fn Draw.unlimited(self) -> Options {
     groups: @groups,
     buffers: @buffers,
     buffer_size: @buffer_size,
+    coalesce: each(false, true),
     ring: 1 << (@ring_bits - 1),
     ring_start: u16(65_535 - @before_wrap),
     consumers: @consumers,

@@ -7,7 +7,7 @@ import ./options { Options }
 import ./requests { Stalled }
 import ./slots { post_in_turn }
 import ./timeline { Actor }
-import ./traffic { Chunks, stream_bytes }
+import ./traffic { Chunk, Chunks, stream_bytes }
 
 // Chunks arrive on their own schedule. Those that can't be delivered yet queue on the connection,
 // so this task falls behind that schedule and then catches up.
@@ -23,8 +23,10 @@ pub fn run(actor: Actor, options: Options, connection: Int) {
       if offset >= chunk.end { break }  // It was dropped just now.
 
       dropped = offset - posted_end
-      bytes = stream_bytes(connection, offset, min(Int(chunk.end - offset), options.buffer_size))
-      posted = post_in_turn(actor, connection, () => Nic.deliver(connection, bytes, dropped))
+      posted = post_in_turn(actor, connection, () => {
+        Nic.deliver(connection, next_bytes(options, connection, chunk), dropped)
+      })
+
       completion = posted else return
       Stalled.note_posted(options.group_of(connection), connection)
       if completion.outcome is :data(loan, _, length) {
@@ -40,6 +42,14 @@ pub fn run(actor: Actor, options: Options, connection: Int) {
   if not wait_for_request(actor, connection) { return }
   dropped = Network.front(connection) - posted_end
   _ = post_in_turn(actor, connection, () => Nic.close(connection, dropped))
+}
+
+// What a completion takes if it's posted now, when the queue's front is in `chunk`. It never goes
+// past a drop, since it can only tell of one that's before its first byte.
+fn next_bytes(options: Options, connection: Int, chunk: Chunk) -> List<u8> {
+  offset = Network.front(connection)
+  available = if options.coalesce { Network.unbroken_size(connection) } else { chunk.end - offset }
+  stream_bytes(connection, offset, Int(min(available, options.buffer_size)))
 }
 
 // Returns false if the connection never gets another request.

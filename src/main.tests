@@ -843,6 +843,25 @@ test "a microsecond's drops come first in the trace, by connection" with scenari
   })
 }
 
+// The chunks at 30, 40 and 50 fill the queue, so the one at 60 is dropped. At 120 the queue holds
+// 50 bytes from before that drop, and 200 from after it, which together would fit in a buffer.
+test "a coalesced completion stops at a drop, and the next one tells of it" with scenarios {
+  arguments = "--connections 1 --chunks 8 --chunk-size 100 --buffer-size 250 --gap 10us --ring 1 --batch 1 --work 55us --queue 300 --coalesce --trace"
+  with_tool(() => {
+    output = run_command("{exact} {arguments}").stdout
+    expect output.lines().filter(line => line.contains("length")).join("\n")
+      == [
+        "      10 us  request 0.1 completes: buffer 0.0, length 100",
+        "      20 us  request 0.1 completes: buffer 0.1, length 100",
+        "      60 us  connection 0 drops a chunk, length 100",
+        "      65 us  request 0.1 completes: buffer 0.0, length 250",
+        "     120 us  request 0.1 completes: buffer 0.1, length 50",
+        "     175 us  request 0.1 completes: buffer 0.0, length 200, after 100 dropped",
+      ].join("\n")
+    expect output.contains("median 0.145 ms, p99 0.215 ms, longest 0.215 ms")
+  })
+}
+
 test "a value out of range is refused, by its option's name" with scenarios {
   (option, value) = each(
     ("--ring", "12"),
@@ -901,6 +920,7 @@ fn command_line(chosen: Options) -> Text {
     "--misuse-every {chosen.misuse_every}",
   ]
   for kind in chosen.misuse { words.push("--misuse {kind.name.replace("_", "-")}") }
+  if chosen.coalesce { words.push("--coalesce") }
   if chosen.queue is some(limit) { words.push("--queue {limit}") }
   if chosen.cancel_at is some(delay) { words.push("--cancel-at {delay.micros()}us") }
   words.join(" ")

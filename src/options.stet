@@ -21,6 +21,7 @@ pub data Options {
   groups: Positive = 1,          // how many buffer groups the connections are dealt among
   buffers: BufferCount = 16,     // how many buffers each group has
   buffer_size: Positive = 2048,  // the size of a buffer, in bytes
+  coalesce: Bool = false,        // let a connection's queued chunks share a buffer
   ring: Capacity = 32,           // how many slots the ring has
   ring_start: u16 = 0,           // where the ring's 16-bit head and tail begin
   consumers: Positive = 3,       // how many tasks read completions

@@ -6,18 +6,18 @@ import ../options { Options }
 import ../timeline { Time }
 import ./queues { Sent }
 
-// As much of a chunk as goes in one buffer.
+// Bytes of one chunk. Without coalescing, it's as many as go in one buffer. With it, any byte may
+// end a completion, so each is a piece.
 data Piece { arrival: Time, length: Int }
 
 fn pieces_of(options: Options, chunks: [Sent]) -> Deque<Piece> {
+  most = if options.coalesce { 1 } else { options.buffer_size }
   var pieces = Deque<Piece>()
   for chunk in chunks {
     Sent { arrival, length: size, connection: _ } = chunk
-    for _ in 0..size / options.buffer_size {
-      pieces.push_back(Piece { arrival, length: options.buffer_size })
-    }
+    for _ in 0..size / most { pieces.push_back(Piece { arrival, length: most }) }
 
-    rest = size % options.buffer_size
+    rest = size % most
     if rest > 0 { pieces.push_back(Piece { arrival, length: rest }) }
   }
 
@@ -25,6 +25,7 @@ fn pieces_of(options: Options, chunks: [Sent]) -> Deque<Piece> {
 }
 
 type Network {
+  coalesces: Bool,
   free_slots: Int,
 
   // These are by connection.
@@ -51,7 +52,14 @@ pub fn expect_on_time(options: Options, events: [(Time, Event)]) {
   })
 
   ready_since = List.filled(options.connections, Time(0))
-  var network = Network { free_slots: options.ring, unposted, last_arrival, ready_since }
+  var network = Network {
+    coalesces: options.coalesce,
+    free_slots: options.ring,
+    unposted,
+    last_arrival,
+    ready_since,
+  }
+
   var previous: Time = 0
   for (time, event) in events {
     if previous < time { network.expect_nothing_due_before(time) }
@@ -121,8 +129,12 @@ fn Network.check_posted(edit self, time: Time, completion: Completion) {
   connection = completion.request.connection
   edit queue = @unposted[connection]
   match completion.outcome {
-    :data(_, _, length) =>
-      expect queue.pop_front() is some(piece) and piece.arrival <= time and piece.length == length
+    :data(_, _, length) => {
+      count = if @coalesces { length } else { 1 }
+      pieces = List.filled_by(count, _ => queue.pop_front() else panic("data is sent first"))
+      expect pieces.all(piece => piece.arrival <= time)
+      expect pieces.sum(piece => piece.length) == length
+    }
     :final(:out_of_buffers) => expect queue.first() is some(piece) and piece.arrival <= time
     :final(:closed) => expect queue.is_empty() and @last_arrival[connection] <= time
     :final(:canceled) => expect @canceled.swap_remove(connection)

@@ -172,9 +172,8 @@ fn latencies(events: [(Time, Event)]) -> List<Time> {
       for _ in 0..length { queued.get_or_insert(connection, Deque()).push_back(time) }
     } else if event is :posted(it) and it.outcome is :data(loan, _, length) {
       edit queue = queued.get(it.request.connection) else panic("data is queued first")
-      for _ in 0..length {
-        arrivals[loan] = queue.pop_front() else panic("data is queued first")
-      }
+      times = List.filled_by(length, _ => queue.pop_front() else panic("data is queued first"))
+      arrivals[loan] = times.min() else panic("data has a byte")
     } else if event is :processed(_, loan, _) {
       found.push(time - (arrivals.get(loan) else panic("data is posted first")))
     }

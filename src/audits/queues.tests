@@ -1,4 +1,5 @@
-// Audits which chunks arrive and when, which are dropped, and what the program is told of those.
+// Audits which chunks arrive and when, which are dropped, what the program is told of those, and
+// how far a coalesced completion goes.
 import ../completion { Completion }
 import ../journal { Event }
 import ../options { Options }
@@ -68,7 +69,15 @@ pub fn expect_right_drops(options: Options, events: [(Time, Event)]) {
         stream.arrived += length
         stream.dropped_lately += length
       }
-      :posted(completion) => streams[completion.request.connection].check_posted(completion)
+      :posted(completion) => {
+        edit stream = streams[completion.request.connection]
+        stream.check_posted(completion)
+
+        // It only leaves room in its buffer if it has emptied the queue, or come to a drop.
+        if options.coalesce and completion.outcome is :data(_, _, length) {
+          expect length == options.buffer_size or stream.queued.first()?.after_dropped != 0
+        }
+      }
       else => {}
     }
   }
