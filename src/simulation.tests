@@ -293,6 +293,35 @@ test "a limit at the unlimited run's peak changes nothing, and any lower one dro
   }
 }
 
+test "coalescing changes nothing until a queue holds parts of two chunks" (
+  draw: Draw,
+  misuse: List<Misuse>,
+  misuse_every: Few,
+  at: Some?,
+) {
+  chosen = Options { ..draw.options(), misuse, misuse_every, cancel_at: at.map(n => n * 3us) }
+  events = audit(chosen).events
+  other = audit(Options { ..chosen, coalesce: not chosen.coalesce }).events
+  if queues.first_backlog(chosen, events) is some(index) {
+    expect other.first_items(index + 1) == events[..=index]
+  } else {
+    expect other == events
+  }
+}
+
+// The usual draws have buffers about as small as their chunks, and short backlogs.
+test "many chunks share a buffer, and none is lost" (draw: Draw, buffer_size: Crowd, room: Some) {
+  auditor = audit(Options {
+    ..draw.unlimited(),
+    chunks: 3 * draw.chunks,
+    buffer_size,
+    queue: each(none, buffer_size + room),
+  })
+
+  auditor.expect_settled()
+  auditor.expect_all_received()
+}
+
 // It takes long lines, and several reaps in one microsecond, to tell most wrong orders from the
 // right one.
 test "a crowd takes fair turns" (

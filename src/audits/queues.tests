@@ -103,6 +103,21 @@ fn Stream.check_posted(edit self, completion: Completion) {
   }
 }
 
+// The index of the first event that leaves parts of two chunks in one queue.
+pub fn first_backlog(options: Options, events: [(Time, Event)]) -> Int? {
+  var sizes = List.filled(options.connections, 0)
+  for index, (_, event) in events {
+    if event is :queued(connection, length) {
+      if sizes[connection] > 0 { return index }
+      sizes[connection] = length
+    } else if event is :posted(it) and it.outcome is :data(_, _, length) {
+      sizes[it.request.connection] -= length
+    }
+  }
+
+  none
+}
+
 // The connection's chunks that weren't dropped, including any that never arrived.
 pub fn chunks_not_dropped(
   options: Options,
