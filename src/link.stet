@@ -47,6 +47,9 @@ pub fn run(actor: Actor, options: Options, connection: Int) {
 // What a completion takes if it's posted now, when the queue's front is in `chunk`. It never goes
 // past a drop, since it can only tell of one that's before its first byte.
 fn next_bytes(options: Options, connection: Int, chunk: Chunk) -> List<u8> {
+  // A dry group takes none. Making them anyway would cost a whole backlog at each try in a stall.
+  if Nic.free_buffers(options.group_of(connection)) == 0 { return [] }
+
   offset = Network.front(connection)
   available = if options.coalesce { Network.unbroken_size(connection) } else { chunk.end - offset }
   stream_bytes(connection, offset, Int(min(available, options.buffer_size)))

@@ -121,3 +121,10 @@ expect_exit 0 --connections 1 --chunks 1000000 --chunk-size 4294967295 --gap 0s 
 expect_text '4,294,967,295,000,000 bytes in 1,000,000 chunks'
 expect_text 'at most 12,884,901,885 bytes, on connection 0'
 expect_text 'worst 999,997 on connection 0'
+
+# Connection 2 finds its group dry at every try while its backlog grows to 12.8 MB, and then one of
+# the largest buffers takes it all. This would take minutes if each try cost as much as the backlog.
+expect_exit 0 --connections 3 --buffers 2 --gap 10us --work 5us --consumers 1 --jitter 0 \
+  --chunks 200000 --chunk-size 64 --buffer-size 4294967295 --coalesce
+expect_text '38,400,000 bytes in 400,002 buffers'
+expect_text 'at most 12,799,872 bytes, on connection 2'
