@@ -24,7 +24,7 @@ Time is simulated, to the microsecond. The report measures the design and not yo
 
 A *stall* lasts from when data finds its group dry until that data gets a buffer, or until the cancel time. The total adds up the stalls of all connections. Data only looks for a buffer once the ring has a slot for it, so a small ring can hide a shortage of buffers. Read the stalls together with the waits for a slot and the queues.
 
-Every byte that *arrived* was received, dropped or left queued. A buffer's *latency* runs from its chunk's arrival until it has been processed, so it leaves out data that was dropped or left queued.
+Every byte that *arrived* was received, dropped or left queued. A buffer's *latency* runs from the arrival of its oldest byte until it has been processed, so it leaves out data that was dropped or left queued.
 
 Completions that wait for a slot take turns. So do a group's stalled connections, which get one new request for each free buffer. But no buffer is set aside, so data on any open request may take it first. The new request then ends "out of buffers", and its connection goes to the back of the line. Under overload this can happen to one connection again and again, and that shows as the longest stall. With `--connections 3 --buffers 2 --gap 10us --work 5us --consumers 1 --jitter 0`, one stall lasts 9.990 ms of a 15.010 ms run.
 
@@ -37,7 +37,7 @@ In a trace, request 0.2 is connection 0's second request, and buffer 0.5 is id 5
 
 It exits with 0 after a clean run, 1 if there was misuse, 2 for a wrong option, and 101 if its output can't be written.
 
-A million completions take 2 to 3 s, or about 5 s with 20,000 connections. Every chunk that arrives is counted, at about 20 million a second, even if it's dropped or left queued. Each connection needs about 3 KB, or more if it's waiting with a large chunk. Each buffer of every group needs about 50 bytes even if it's never used, and each distinct latency about 70. Queued bytes take no memory, apart from a little for each gap that drops leave among them. A run that doesn't fit in memory exits with 102, or is killed by the system.
+A million completions take 2 to 3 s, or about 5 s with 20,000 connections. Every chunk that arrives is counted, at about 20 million a second, even if it's dropped or left queued. Each connection needs about 3 KB. Each buffer of every group needs about 50 bytes even if it's never used, and each distinct latency about 70. A buffer that's been used also holds its bytes, and reading them takes two more copies. Queued bytes take no memory, apart from a little for each gap that drops leave among them. A run that doesn't fit in memory exits with 102, or is killed by the system.
 
 ## Sizing a queue
 `--queue N` limits each connection's queue to N bytes, and drops any chunk that would take it past that. First run without it:
@@ -60,12 +60,39 @@ A peak that keeps pace with `--chunks`, as this one does, means that the consume
 
 The program is told of drops, so that it doesn't parse across missing bytes. The next kept chunk's first completion says how many bytes are missing before it, or else "closed" does. A trace shows that as "after 128 dropped".
 
+## Sharing a buffer
+Each chunk takes a buffer of its own, however small it is. This run offers 25.6 MB/s, but spends a 2,048-byte buffer, and its `--work`, on each 64 bytes:
+
+    $ tmp/main --chunk-size 64 --gap 10us --jitter 0
+    time         40.410 ms, simulated
+    received     256,000 bytes in 4,000 buffers
+    throughput   6.34 MB/s, 98,985 buffers/s
+    ...
+    stalls       743: 118.850 ms in all, longest 10.110 ms
+    ...
+    latency      median 16.770 ms, p99 29.850 ms, longest 30.410 ms
+
+With `--coalesce`, a completion goes on into the chunks that are queued behind it on its connection, up to the size of the buffer. It takes what's there when it's posted, and never waits for more:
+
+    $ tmp/main --chunk-size 64 --gap 10us --jitter 0 --coalesce
+    time         11.220 ms, simulated
+    received     256,000 bytes in 1,109 buffers
+    throughput   22.82 MB/s, 98,841 buffers/s
+    ...
+    stalls       17: 32.390 ms in all, longest 10.110 ms
+    ...
+    latency      median 0.160 ms, p99 9.220 ms, longest 10.190 ms
+
+The consumers process buffers at the same rate, but far fewer are needed. The longest stall is still there, since connection 0 has no backlog and goes on taking a buffer for each chunk. And the latencies are by buffer, so a full one counts no more than one with a single chunk.
+
+A completion stops at a drop, even with room in its buffer, so that the next one can tell of it.
+
 ## What's proved
 These hold for any sequence of operations on the device (src/device.stet, src/ring.stet and src/buffers.stet):
 - After a completion marked final, its request produces nothing more.
 - An open request gets its completion whenever it's given data or a close and the ring has room. It only ends for its own close, its own cancel or a dry group.
 - A cancel stops an open request at once, however full the ring is. From then on it can post only its final "canceled".
-- A completion's buffer holds the bytes that were delivered, and they don't change until it's returned. Its offset is the count of bytes that its connection had received before it, plus those that it and earlier completions say were dropped.
+- A completion is never longer than a buffer. Its buffer holds the bytes that were delivered, and they don't change until it's returned. Its offset is the count of bytes that its connection had received before it, plus those that it and earlier completions say were dropped.
 - Data and "closed" tell of just the count of dropped bytes that the device was given with them. No other completion tells of any.
 - A buffer id is only in a second completion if it has been returned since the first.
 - Only a return frees a buffer, and it frees no other. A lost buffer stays lost.
@@ -78,8 +105,9 @@ These hold for any sequence of operations on a connection's queue (src/queue.ste
 - It never holds more than its limit.
 - A chunk is kept whole if it fits, and otherwise dropped whole. Neither changes the bytes that are already queued.
 - Bytes leave it in order, from the front, and only when they're removed.
+- The bytes that it offers for coalescing are all that it holds, from its front as far as the first drop.
 
-That each chunk is offered at its arrival time, that just the posted bytes are removed, and that the device is given the right count of dropped bytes are only tested.
+That each chunk is offered at its arrival time, that a completion takes as many of those bytes as it should, that just the posted bytes are removed, and that the device is given the right count of dropped bytes are only tested.
 
 These hold for the way that consumers use it (src/driver.stet):
 - A reap hands over just the completions that left the ring, in order, and marks just their buffers as taken. No other code advances the head or marks a buffer as taken.
@@ -90,9 +118,11 @@ The compiler also checks that a run doesn't read the machine's clock or its rand
 The proofs say what an operation does if it returns, and don't rule out a panic. Nor do they say when the simulation calls each operation, from which task, or with which bytes.
 
 ## What's only tested
-Runs with generated options are audited event by event (src/simulation.tests and src/audits/). Nearly all are small, with up to 16 connections of 8 chunks, and they run both with and without `--queue`. The audits check that:
+Runs with generated options are audited event by event (src/simulation.tests and src/audits/). Nearly all are small, with up to 16 connections of 8 chunks or 4 of 24, and they run with and without each of `--queue` and `--coalesce`. The audits check that:
 - Just the chunks that are due before the cancel and by the run's end arrive, each before any completion in its microsecond.
 - Just the chunks that don't fit are dropped. Each kept byte is posted once and in order, or left queued, and each completion tells of just the drops that it should.
+- A completion has bytes of just one connection. With `--coalesce`, it only leaves room in its buffer if it has emptied its queue or come to a drop. Without it, it stops at the end of its chunk.
+- `--coalesce` changes no event until a queue holds parts of two chunks.
 - A limit at the unlimited run's peak changes no event, and a lower one drops something.
 - All that's sent is received or dropped, unless it's canceled or its whole group is lost, and every request gets its final completion.
 - Data is posted as soon as it has arrived and has a request, a buffer and a slot, and no sooner. Each wait for a slot is counted once.

@@ -20,6 +20,7 @@ expect_text() {
 
 expect_exit 0 --help
 expect_text usage
+expect_text --coalesce
 
 expect_exit 2 --ring 12
 expect_text 'power of two'
@@ -128,3 +129,16 @@ expect_exit 0 --connections 3 --buffers 2 --gap 10us --work 5us --consumers 1 --
   --chunks 200000 --chunk-size 64 --buffer-size 4294967295 --coalesce
 expect_text '38,400,000 bytes in 400,002 buffers'
 expect_text 'at most 12,799,872 bytes, on connection 2'
+
+# README.md compares these two runs.
+small_chunks='--chunk-size 64 --gap 10us --jitter 0'
+expect_exit 0 $small_chunks
+expect_text '256,000 bytes in 4,000 buffers'
+expect_text '6.34 MB/s, 98,985 buffers/s'
+expect_text '743: 118.850 ms in all, longest 10.110 ms'
+expect_text 'median 16.770 ms, p99 29.850 ms, longest 30.410 ms'
+expect_exit 0 $small_chunks --coalesce
+expect_text '256,000 bytes in 1,109 buffers'
+expect_text '22.82 MB/s, 98,841 buffers/s'
+expect_text '17: 32.390 ms in all, longest 10.110 ms'
+expect_text 'median 0.160 ms, p99 9.220 ms, longest 10.190 ms'
