@@ -88,15 +88,20 @@ The consumers process buffers at the same rate, but far fewer are needed. The lo
 A completion stops at a drop, even with room in its buffer, so that the next one can tell of it.
 
 ## What's proved
+The proofs cover three parts: the device (the ring, the buffer groups and the requests), each connection's queue, and the way that consumers use the device. They say what an operation does if it returns, and don't rule out a panic.
+
+How a run puts those parts together is only tested. That includes giving them the sizes in your options, calling each operation at the right time with the right bytes and count of drops, and every figure in the report and the trace.
+
 These hold for any sequence of operations on the device (src/device.stet, src/ring.stet and src/buffers.stet):
 - After a completion marked final, its request produces nothing more.
 - An open request gets its completion whenever it's given data or a close and the ring has room. It only ends for its own close, its own cancel or a dry group.
 - A cancel stops an open request at once, however full the ring is. From then on it can post only its final "canceled".
-- A completion is never longer than a buffer. Its buffer holds the bytes that were delivered, and they don't change until it's returned. Its offset is the count of bytes that its connection had received before it, plus those that it and earlier completions say were dropped.
-- Data and "closed" tell of just the count of dropped bytes that the device was given with them. No other completion tells of any.
+- A completion is never longer than a buffer. Its buffer holds as many of the bytes that the device was given as fit, and they don't change until it's returned.
+- A completion's place in its connection's stream counts every earlier byte that was received or said to be dropped.
+- Data and "closed" pass on the count of dropped bytes that the device was given. No other completion tells of any.
 - A buffer id is only in a second completion if it has been returned since the first.
 - Only a return frees a buffer, and it frees no other. A lost buffer stays lost.
-- A return or a read is accepted if the buffer is marked taken for that same completion. Otherwise it's refused, and changes nothing.
+- A completion's buffer can be read or returned once a reap has marked it as taken, until it's returned or lost. Any other try is refused and changes nothing, even if a later completion now has that buffer. The device doesn't check which consumer is asking.
 - Reaping returns completions in the order they were posted, with none skipped or repeated. Nothing else takes one out of the ring.
 - The count of free slots is exact, and from 0 to the capacity, even when the counters wrap.
 - The count of a group's free buffers is exact.
@@ -107,15 +112,13 @@ These hold for any sequence of operations on a connection's queue (src/queue.ste
 - Bytes leave it in order, from the front, and only when they're removed.
 - The bytes that it offers for coalescing are all that it holds, from its front as far as the first drop.
 
-That each chunk is offered at its arrival time, that a completion takes as many of those bytes as it should, that just the posted bytes are removed, and that the device is given the right count of dropped bytes are only tested.
+That a completion takes as many of those bytes as it should, and that just those leave the queue, is only tested.
 
-These hold for the way that consumers use it (src/driver.stet):
-- A reap hands over just the completions that left the ring, in order, and marks just their buffers as taken. No other code advances the head or marks a buffer as taken.
-- A consumer returns each buffer that it reaps, or tells the device that it's lost. That the report then shows the loss is only tested.
+These hold for the way that consumers use the device (src/driver.stet):
+- A reap hands over just the completions that left the ring, in order, and marks just their buffers as taken. No other code takes a completion from the ring or marks a buffer as taken.
+- A consumer returns each buffer that it reaps, or tells the device that it's lost. That it processes the buffer first, and that nobody else returns it in the meantime, is only tested.
 
 The compiler also checks that a run doesn't read the machine's clock or its random numbers.
-
-The proofs say what an operation does if it returns, and don't rule out a panic. Nor do they say when the simulation calls each operation, from which task, or with which bytes.
 
 ## What's only tested
 Runs with generated options are audited event by event (src/simulation.tests and src/audits/). Nearly all are small, with up to 16 connections of 8 chunks or 4 of 24, and they run with and without each of `--queue` and `--coalesce`. The audits check that:
