@@ -39,7 +39,7 @@ pub type Report {
   drop_counts: List<Int> = [],             // In chunks, by connection.
   queues: List<Gauge> = [],                // In bytes, by connection.
   arrival_times: Map<Loan, Time> = Map(),  // Of the buffers that have yet to be processed.
-  latencies: Latencies = Latencies(),
+  pub readonly latencies: Latencies = Latencies(),
 
   // A stall lasts from when data finds its group dry until it gets a buffer, or is canceled. It may
   // span several requests, since others can reach a returned buffer first.

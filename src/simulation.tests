@@ -7,6 +7,7 @@ import ./audits/queues
 import ./completion { Completion, Ending, Loan, RequestId }
 import ./draws { Crowd, Draw, Few, Some }
 import ./journal { Event, Journal }
+import ./latencies { Latencies }
 import ./misuse { Misuse }
 import ./report { Report }
 import ./timeline { Time }
@@ -188,11 +189,21 @@ fn is_chance(kind: Misuse, event: Event) -> Bool {
   }
 }
 
-fn Auditor.expect_reported(self) {
+fn report_of(events: [(Time, Event)]) -> Report {
   var report = Report()
-  for (time, event) in @events { report.add(time, event) }
+  for (time, event) in events { report.add(time, event) }
   report.finish()
+  report
+}
+
+fn Auditor.expect_reported(self) {
+  report = report_of(@events)
   expect report.lines() == figures.report_lines(@options, @events)
+
+  // The report only shows three of the latencies, which could hide one that's missed or repeated.
+  var expected = Latencies()
+  for latency in figures.latencies(@events) { expected.add(latency) }
+  expect report.latencies == expected
 }
 
 fn audit(options: Options) -> Auditor {
@@ -320,6 +331,57 @@ test "many chunks share a buffer, and none is lost" (draw: Draw, buffer_size: Cr
 
   auditor.expect_settled()
   auditor.expect_all_received()
+}
+
+// How long each chunk took, by connection and then in the order they were sent. Each has to be one
+// byte, so that its place in the stream says which chunk it is, and none may be dropped.
+fn Auditor.chunk_times(self) -> List<Time> {
+  var done_at = Map<Loan, Time>(), done = List.filled(@options.connections, List<Time>())
+  for (time, event) in @events {
+    if event is :processed(_, loan, _) { done_at[loan] = time }
+  }
+
+  for (_, event) in @events {
+    if event is :posted(it) and it.outcome is :data(loan, _, length) {
+      done[it.request.connection].grow_by(length, done_at.get(loan) else panic("all is processed"))
+    }
+  }
+
+  var times = List<Time>()
+  for connection, ends in done {
+    for place, chunk in queues.chunks_sent(@options, connection) {
+      times.push(ends[place] - chunk.arrival)
+    }
+  }
+
+  times
+}
+
+// Whatever the rule for latency, it mustn't lead anyone to choose the slower design.
+test "a design that's slower for no chunk never reports a higher latency" (
+  draw: Draw,
+  buffer_size: Crowd,
+) {
+  chosen = Options { ..draw.unlimited(), chunks: 1 + 2 * draw.chunks, chunk_size: 1, buffer_size }
+  designs = [
+    chosen,
+    Options { ..chosen, buffers: 4 * chosen.buffers },
+    Options { ..chosen, consumers: chosen.consumers + 1 },
+    Options { ..chosen, buffer_size: 2 },
+  ].map(design => {
+    var auditor = Auditor { options: design }
+    with Journal = edit auditor { run(design) }
+    (auditor.chunk_times(), report_of(auditor.events).latencies.summary() else panic("it has data"))
+  })
+
+  for (times, summary) in designs {
+    for (other_times, other) in designs {
+      if (every i in 0..times.size { times[i] <= other_times[i] }) {
+        expect summary.median <= other.median
+        expect summary.p99 <= other.p99 and summary.longest <= other.longest
+      }
+    }
+  }
 }
 
 // It takes long lines, and several reaps in one microsecond, to tell most wrong orders from the

@@ -164,18 +164,24 @@ fn first_highest(counts: [Int]) -> (Int, Int) {
   (highest, counts.find(highest) else panic("the highest is among them"))
 }
 
-// It follows each byte from its arrival, through its queue, to its buffer.
-fn latencies(events: [(Time, Event)]) -> List<Time> {
-  var queued = Map<Int, Deque<Time>>(), arrivals = Map<Loan, Time>(), found = List<Time>()
-  for (time, event) in events {
+// Chunks may arrive together, so they're told apart by the indexes of their events.
+data Origin { index: Int, arrival: Time }
+
+// It follows each byte from its chunk, through its queue, to its buffer. A processed buffer has a
+// latency for each chunk that any of its bytes came from.
+pub fn latencies(events: [(Time, Event)]) -> List<Time> {
+  var queued = Map<Int, Deque<Origin>>(), held = Map<Loan, Set<Origin>>(), found = List<Time>()
+  for index, (time, event) in events {
     if event is :queued(connection, length) {
-      for _ in 0..length { queued.get_or_insert(connection, Deque()).push_back(time) }
+      edit queue = queued.get_or_insert(connection, Deque())
+      for _ in 0..length { queue.push_back(Origin { index, arrival: time }) }
     } else if event is :posted(it) and it.outcome is :data(loan, _, length) {
       edit queue = queued.get(it.request.connection) else panic("data is queued first")
-      times = List.filled_by(length, _ => queue.pop_front() else panic("data is queued first"))
-      arrivals[loan] = times.min() else panic("data has a byte")
+      origins = List.filled_by(length, _ => queue.pop_front() else panic("data is queued first"))
+      held[loan] = Set.of(origins)
     } else if event is :processed(_, loan, _) {
-      found.push(time - (arrivals.get(loan) else panic("data is posted first")))
+      origins = held.get(loan) else panic("data is posted first")
+      for origin in origins { found.push(time - origin.arrival) }
     }
   }
 
