@@ -19,6 +19,7 @@
 13. No queue ever holds more than `--queue` allows. A limit equal to the unlimited run's peak gives that run's very output, and any smaller one drops something.
 14. No completion is longer than a buffer, or has bytes of two connections.
 15. A run in which no queue ever holds parts of two chunks gives the same output with and without `--coalesce`.
+16. Every chunk, or part of one, in a processed buffer counts in the latencies exactly once, from that chunk's own arrival.
 
 ## Other rules
 - Data is posted as soon as it has arrived and has a request, a buffer and a slot. An idle consumer reaps it at once, and reads its batch in order.
@@ -55,4 +56,5 @@
 - A starved connection's chunks go on arriving up to and including the run's last microsecond, but don't keep the run going, even if they're dropped. Later ones never arrive.
 - A run with starved connections still waits for every other connection's "closed", even if all its remaining chunks will be dropped.
 - In the report, "arrived" counts chunks as they were sent, including dropped ones, and "left queued" totals all queues at the end. "queues" is the most that any one queue held, and "worst" the most chunks that any one connection dropped. Ties go to the lowest connection number, which is written without commas, as in the trace.
-- Each processed buffer, even a leaked one, has a latency: from the arrival of its oldest byte until it has been processed. The median is exactly the smallest latency that at least 50% of them don't exceed, and p99 the same for 99%.
+- A processed buffer, even a leaked one, gives one latency for each chunk that it holds any bytes of: from that chunk's arrival until that buffer has been processed. Bytes that are dropped or left queued give none, and the report has no line for the age of what's left queued.
+- The median is exactly the smallest latency that at least 50% of them don't exceed, and p99 the same for 99%.

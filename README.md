@@ -24,7 +24,7 @@ Time is simulated, to the microsecond. The report measures the design and not yo
 
 A *stall* lasts from when data finds its group dry until that data gets a buffer, or until the cancel time. The total adds up the stalls of all connections. Data only looks for a buffer once the ring has a slot for it, so a small ring can hide a shortage of buffers. Read the stalls together with the waits for a slot and the queues.
 
-Every byte that *arrived* was received, dropped or left queued. A buffer's *latency* runs from the arrival of its oldest byte until it has been processed, so it leaves out data that was dropped or left queued.
+Every byte that *arrived* was received, dropped or left queued. A chunk's *latency* runs from its arrival until its buffer has been processed. Chunks that share a buffer each count, and one that's split over several buffers counts once in each. Data that was dropped or left queued has no latency.
 
 Completions that wait for a slot take turns. So do a group's stalled connections, which get one new request for each free buffer. But no buffer is set aside, so data on any open request may take it first. The new request then ends "out of buffers", and its connection goes to the back of the line. Under overload this can happen to one connection again and again, and that shows as the longest stall. With `--connections 3 --buffers 2 --gap 10us --work 5us --consumers 1 --jitter 0`, one stall lasts 9.990 ms of a 15.010 ms run.
 
@@ -37,7 +37,9 @@ In a trace, request 0.2 is connection 0's second request, and buffer 0.5 is id 5
 
 It exits with 0 after a clean run, 1 if there was misuse, 2 for a wrong option, and 101 if its output can't be written.
 
-A million completions take 2 to 3 s, or about 5 s with 20,000 connections. Every chunk that arrives is counted, at about 20 million a second, even if it's dropped or left queued. Each connection needs about 3 KB. Each buffer of every group needs about 50 bytes even if it's never used, and each distinct latency about 70. A buffer that's been used also holds its bytes, and reading them takes two more copies. Queued bytes take no memory, apart from a little for each gap that drops leave among them. A run that doesn't fit in memory exits with 102, or is killed by the system.
+A million completions take 2 to 3 s, or about 5 s with 20,000 connections. Every chunk that arrives is counted, at about 20 million a second, even if it's dropped or left queued. Chunks that share buffers go at about 6 million a second, or 2 million if their latencies all differ.
+
+Each connection needs about 3 KB. Each buffer of every group needs about 50 bytes even if it's never used. One that's been used also holds its bytes, and reading them takes two more copies. Until it's processed, it needs about 100 bytes more, and 16 for each chunk in it. Queued bytes take no memory, apart from a little for each gap that drops leave among them. Each distinct latency needs about 70 bytes. With `--coalesce` there can be one for every chunk, however few buffers there are, so 10 million chunks in a growing backlog take about 750 MB. A run that doesn't fit in memory exits with 102, or is killed by the system.
 
 ## Sizing a queue
 `--queue N` limits each connection's queue to N bytes, and drops any chunk that would take it past that. First run without it:
@@ -81,9 +83,15 @@ With `--coalesce`, a completion goes on into the chunks that are queued behind i
     ...
     stalls       17: 32.390 ms in all, longest 10.110 ms
     ...
-    latency      median 0.160 ms, p99 9.220 ms, longest 10.190 ms
+    latency      median 4.140 ms, p99 10.020 ms, longest 10.190 ms
 
-The consumers process buffers at the same rate, but far fewer are needed. The longest stall is still there, since connection 0 has no backlog and goes on taking a buffer for each chunk. And the latencies are by buffer, so a full one counts no more than one with a single chunk.
+The consumers process buffers at the same rate, but far fewer are needed. The longest stall is still there, since connection 0 has no backlog and goes on taking a buffer for each chunk. Both runs count a latency for each of their 4,000 chunks, so the median shows that most of those still wait out a long stall. More buffers end that:
+
+    $ tmp/main --chunk-size 64 --gap 10us --jitter 0 --coalesce --buffers 64
+    ...
+    stalls       none
+    ...
+    latency      median 0.420 ms, p99 0.670 ms, longest 0.670 ms
 
 A completion stops at a drop, even with room in its buffer, so that the next one can tell of it.
 
@@ -134,6 +142,8 @@ Runs with generated options are audited event by event (src/simulation.tests and
 - No consumer is idle while a completion waits, and each buffer takes just its own time to process.
 - --cancel-at reaches every request and ends every stall at that time, and changes nothing before it, or at all if the run has ended. The "canceled" completions are posted in order, each as soon as there's room.
 - Each --misuse comes on its schedule, and one that's refused changes nothing else.
+- Each chunk, or part of one, in a processed buffer has just one latency, from that chunk's own arrival.
+- Of two designs for the same one-byte chunks, with none dropped, one that's slower for no chunk never reports a higher latency.
 - Every line of the report, and the exit code, agree with the events.
 
 Concurrent posts, cancels, reaps and returns are compared with a sequential model. A few fixed cases test the trace, the options' limits, the largest sizes, and that a run is the same in any order of its tasks.

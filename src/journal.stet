@@ -10,7 +10,7 @@ pub type Event =
   | queued(connection: Int, length: Int)
   | dropped(connection: Int, length: Int)
   | posted(Completion)
-  | dequeued(loan: Loan, arrival: Time)  // That buffer's oldest byte arrived then.
+  | dequeued(loan: Loan, arrival: Time)  // One for each chunk that the buffer holds any bytes of.
   | joined_slot_line(connection: Int)
   | reaped(consumer: Int, batch: List<Completion>)
   | processed(consumer: Int, loan: Loan, length: Int)

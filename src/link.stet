@@ -1,6 +1,6 @@
 // The network's side: a task for each connection, which turns its chunks into completions.
 import ./arrivals { Network }
-import ./completion { ByteCount }
+import ./completion { ByteCount, Loan }
 import ./driver { Nic }
 import ./journal { record }
 import ./options { Options }
@@ -13,7 +13,14 @@ import ./traffic { Chunk, Chunks, stream_bytes }
 // so this task falls behind that schedule and then catches up.
 pub fn run(actor: Actor, options: Options, connection: Int) {
   var posted_end: ByteCount = 0  // All between this and the queue's front has been dropped.
+  var last_loan: Loan? = none    // The buffer whose bytes end there.
   for chunk in Chunks(options, connection) {
+    // An earlier chunk's completion went on into this one. No other actor has had a turn since, so
+    // its buffer has yet to be processed.
+    if chunk.start < posted_end and last_loan is some(loan) {
+      record(:dequeued(loan, chunk.arrival))
+    }
+
     while Network.front(connection) < chunk.end {
       actor.sleep_until(chunk.arrival)
       arrivals.catch_up()
@@ -31,6 +38,7 @@ pub fn run(actor: Actor, options: Options, connection: Int) {
       Stalled.note_posted(options.group_of(connection), connection)
       if completion.outcome is :data(loan, _, length) {
         posted_end = offset + length
+        last_loan = loan
         Network.remove(connection, length)
         record(:dequeued(loan, chunk.arrival))
       }

@@ -920,7 +920,7 @@ test "after a stall, one buffer takes the backlog" with scenarios {
     arrived      512 bytes in 8 chunks, 0 bytes left queued
     queues       at most 192 bytes, on connection 0
     drops        none
-    latency      median 0.056 ms, p99 0.062 ms, longest 0.062 ms
+    latency      median 0.046 ms, p99 0.062 ms, longest 0.062 ms
     misuse       none
     """
   with_tool(() => expect run_command("{exact} {arguments}") == printed(report))
@@ -1011,7 +1011,7 @@ test "a coalesced completion takes what arrives in its own microsecond" with sce
     arrived      448 bytes in 7 chunks, 0 bytes left queued
     queues       at most 192 bytes, on connection 0
     drops        none
-    latency      median 0.050 ms, p99 0.080 ms, longest 0.080 ms
+    latency      median 0.060 ms, p99 0.080 ms, longest 0.080 ms
     misuse       none
     """
   with_tool(() => expect run_command("{exact} {arguments}") == printed(report))
@@ -1063,7 +1063,7 @@ test "the rest of a large chunk shares a buffer with the next" with scenarios {
     arrived      1,200 bytes in 4 chunks, 0 bytes left queued
     queues       at most 900 bytes, on connection 0
     drops        none
-    latency      median 0.101 ms, p99 0.192 ms, longest 0.192 ms
+    latency      median 0.128 ms, p99 0.192 ms, longest 0.192 ms
     misuse       none
     """
   with_tool(() => expect run_command("{exact} {arguments}") == printed(report))
@@ -1106,7 +1106,7 @@ test "a cancel leaves queued what a coalesced completion was waiting to take" wi
     arrived      640 bytes in 10 chunks, 128 bytes left queued
     queues       at most 256 bytes, on connection 0
     drops        none
-    latency      median 0.064 ms, p99 0.108 ms, longest 0.108 ms
+    latency      median 0.081 ms, p99 0.108 ms, longest 0.108 ms
     misuse       none
     """
   with_tool(() => expect run_command("{exact} {arguments}") == printed(report))
@@ -1126,7 +1126,7 @@ test "coalescing keeps up with a small queue, and drops nothing" with scenarios 
     arrived      64,000 bytes in 1,000 chunks, 0 bytes left queued
     queues       at most 256 bytes, on connection 0
     drops        none
-    latency      median 0.105 ms, p99 0.110 ms, longest 0.110 ms
+    latency      median 0.092 ms, p99 0.110 ms, longest 0.110 ms
     misuse       none
     """
   with_tool(() => expect run_command("{exact} {arguments}") == printed(report))
@@ -1186,6 +1186,7 @@ test "each connection coalesces only its own chunks, in its own turn" with scena
 
 // The chunks at 30, 40 and 50 fill the queue, so the one at 60 is dropped. At 120 the queue holds
 // 50 bytes from before that drop, and 200 from after it, which together would fit in a buffer.
+// The latencies are 55, 100, then 145, 135 and 125, then 180, and then 215 and 205.
 test "a coalesced completion stops at a drop, and the next one tells of it" with scenarios {
   arguments = "--connections 1 --chunks 8 --chunk-size 100 --buffer-size 250 --gap 10us --ring 1 --batch 1 --work 55us --queue 300 --coalesce --trace"
   with_tool(() => {
@@ -1199,7 +1200,7 @@ test "a coalesced completion stops at a drop, and the next one tells of it" with
         "     120 us  request 0.1 completes: buffer 0.1, length 50",
         "     175 us  request 0.1 completes: buffer 0.0, length 200, after 100 dropped",
       ].join("\n")
-    expect output.contains("median 0.145 ms, p99 0.215 ms, longest 0.215 ms")
+    expect output.contains("median 0.135 ms, p99 0.215 ms, longest 0.215 ms")
   })
 }
 

@@ -36,9 +36,9 @@ pub type Report {
   starved_count: Int = 0,
   arrived: Tally = Tally {},
   dropped: Tally = Tally {},
-  drop_counts: List<Int> = [],             // In chunks, by connection.
-  queues: List<Gauge> = [],                // In bytes, by connection.
-  arrival_times: Map<Loan, Time> = Map(),  // Of the buffers that have yet to be processed.
+  drop_counts: List<Int> = [],                   // In chunks, by connection.
+  queues: List<Gauge> = [],                      // In bytes, by connection.
+  arrival_times: Map<Loan, List<Time>> = Map(),  // Of the chunks in each unprocessed buffer.
   pub readonly latencies: Latencies = Latencies(),
 
   // A stall lasts from when data finds its group dry until it gets a buffer, or is canceled. It may
@@ -71,12 +71,12 @@ pub fn Report.add(edit self, time: Time, event: Event) {
       @drop_counts[connection] += 1
     }
     :posted(completion) => @add_posted(completion)
-    :dequeued(loan, arrival) => @arrival_times[loan] = arrival
+    :dequeued(loan, arrival) => @arrival_times.get_or_insert(loan, []).push(arrival)
     :joined_slot_line(_) => @slot_waits += 1
     :reaped(_, batch) => @slots_in_use.add(-batch.size)
     :processed(_, loan, length) => {
-      arrival = @arrival_times.swap_remove(loan) else panic("a buffer's bytes came from a queue")
-      @latencies.add(time - arrival)
+      arrivals = @arrival_times.swap_remove(loan) else panic("a buffer's bytes came from a queue")
+      for arrival in arrivals { @latencies.add(time - arrival) }
       @bytes += length
       @buffers_processed += 1
     }

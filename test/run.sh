@@ -130,7 +130,14 @@ expect_exit 0 --connections 3 --buffers 2 --gap 10us --work 5us --consumers 1 --
 expect_text '38,400,000 bytes in 400,002 buffers'
 expect_text 'at most 12,799,872 bytes, on connection 2'
 
-# README.md compares these two runs.
+# The first chunk takes 3 s. The other two million then share a buffer, and each has a latency of its
+# own, from 4 s up to just under 6 s.
+expect_exit 0 --connections 1 --buffers 1 --gap 1us --work 3s --jitter 0 \
+  --chunks 2000001 --chunk-size 1 --buffer-size 4294967295 --coalesce
+expect_text '2,000,001 bytes in 2 buffers'
+expect_text 'median 4999.999 ms, p99 5979.999 ms, longest 5999.999 ms'
+
+# README.md compares these three runs.
 small_chunks='--chunk-size 64 --gap 10us --jitter 0'
 expect_exit 0 $small_chunks
 expect_text '256,000 bytes in 4,000 buffers'
@@ -141,4 +148,7 @@ expect_exit 0 $small_chunks --coalesce
 expect_text '256,000 bytes in 1,109 buffers'
 expect_text '22.82 MB/s, 98,841 buffers/s'
 expect_text '17: 32.390 ms in all, longest 10.110 ms'
-expect_text 'median 0.160 ms, p99 9.220 ms, longest 10.190 ms'
+expect_text 'median 4.140 ms, p99 10.020 ms, longest 10.190 ms'
+expect_exit 0 $small_chunks --coalesce --buffers 64
+expect_text 'stalls       none'
+expect_text 'median 0.420 ms, p99 0.670 ms, longest 0.670 ms'
