@@ -62,6 +62,25 @@ A peak that keeps pace with `--chunks`, as this one does, means that the consume
 
 The program is told of drops, so that it doesn't parse across missing bytes. The next kept chunk's first completion says how many bytes are missing before it, or else "closed" does. A trace shows that as "after 128 dropped".
 
+## Choosing a batch
+`--batch N` is the most completions that one reap takes, and is 8 by default. A consumer works through its batch alone, however many others are idle, and each buffer in it stays in use until its turn is over. This run has a consumer and a buffer for each connection, yet its stalls point at the buffers:
+
+    $ tmp/main --connections 16 --consumers 16 --gap 35us --jitter 0
+    ...
+    throughput   214.58 MB/s, 209,547 buffers/s
+    ...
+    stalls       15,982: 1217.355 ms in all, longest 0.145 ms
+
+Its chunks arrive together, so a few consumers reap them all. With a batch of 1, they're spread among the consumers, and the same buffers are enough:
+
+    $ tmp/main --connections 16 --consumers 16 --gap 35us --jitter 0 --batch 1
+    ...
+    throughput   467.71 MB/s, 456,751 buffers/s
+    ...
+    stalls       none
+
+A reap takes no simulated time, so the report doesn't show what a larger batch would save on real hardware.
+
 ## Sharing a buffer
 Each chunk takes a buffer of its own, however small it is. This run offers 25.6 MB/s, but spends a 2,048-byte buffer, and its `--work`, on each 64 bytes:
 
@@ -139,7 +158,8 @@ Runs with generated options are audited event by event (src/simulation.tests and
 - Data is posted as soon as it has arrived and has a request, a buffer and a slot, and no sooner. Each wait for a slot is counted once.
 - Completions that wait for a slot are posted in the order that they began to wait, and none loses a slot to one that came due after it.
 - Stalled connections get new requests when NOTES.md says, and in that order. Each has a free buffer that no other is counting on, and none stays in line while there's such a buffer.
-- No consumer is idle while a completion waits, and each buffer takes just its own time to process.
+- No consumer is idle while a completion is still in the ring. That says nothing of those that are waiting in another consumer's batch.
+- Each buffer takes just its own time to process.
 - --cancel-at reaches every request and ends every stall at that time, and changes nothing before it, or at all if the run has ended. The "canceled" completions are posted in order, each as soon as there's room.
 - Each --misuse comes on its schedule, and one that's refused changes nothing else.
 - Each chunk, or part of one, in a processed buffer has just one latency, from that chunk's own arrival.

@@ -137,6 +137,28 @@ expect_exit 0 --connections 1 --buffers 1 --gap 1us --work 3s --jitter 0 \
 expect_text '2,000,001 bytes in 2 buffers'
 expect_text 'median 4999.999 ms, p99 5979.999 ms, longest 5999.999 ms'
 
+# README.md explains --batch by these two runs.
+together='--connections 16 --consumers 16 --gap 35us --jitter 0'
+expect_exit 0 $together
+diff - out <<'END'
+time         76.355 ms, simulated
+received     16,384,000 bytes in 16,000 buffers
+throughput   214.58 MB/s, 209,547 buffers/s
+connections  16 closed, 0 canceled
+requests     15,998: 16 closed, 15,982 out of buffers, 0 canceled
+stalls       15,982: 1217.355 ms in all, longest 0.145 ms
+buffers      at most 16 in use
+ring         at most 16 slots in use, 0 waits for a slot
+arrived      16,384,000 bytes in 16,000 chunks, 0 bytes left queued
+queues       at most 555,008 bytes, on connection 2
+drops        none
+latency      median 20.675 ms, p99 40.860 ms, longest 41.355 ms
+misuse       none
+END
+expect_exit 0 $together --batch 1
+expect_text '467.71 MB/s, 456,751 buffers/s'
+expect_text 'stalls       none'
+
 # README.md compares these three runs.
 small_chunks='--chunk-size 64 --gap 10us --jitter 0'
 expect_exit 0 $small_chunks
