@@ -52,7 +52,13 @@ Each connection needs about 3 KB. Each buffer of every group needs about 50 byte
 
 That peak is the smallest queue that loses nothing in this run. `--queue 224256` gives the very same output, and `--queue 224255` drops 48 chunks. With jitter the peak varies, so try several values of `--seed`, and a longer run.
 
-A peak that keeps pace with `--chunks`, as this one does, means that the consumers can't keep up, and no queue is large enough. A smaller one then trades data for latency:
+A peak that keeps pace with `--chunks`, as this one does, means that no queue is large enough. It has three causes, and a run may have more than one. Stalls don't tell them apart, since each can cause those. So make these changes in turn, keeping each, and see which one stops the growth:
+
+1. **Batches hold up buffers while consumers are idle.** Try `--batch 1`, and see "Choosing a batch" below.
+2. **There are too few buffers.** Try many more `--buffers`. `--buffers 2 --chunks 10000` peaks at 1,850,506 bytes. `--consumers 100` doesn't help (1,875,283), but `--buffers 4` does (4,030). Each group needs enough for its own connections, and a leak uses them up.
+3. **The consumers can't keep up.** Try more `--consumers`, or less `--work`. Together they can process at most `--consumers` buffers in each `--work`, which is 100,000 a second by default. The run above gets 99,909, so they're never idle. Neither `--batch 1` nor `--buffers 6400` helps it, but with `--consumers 4` it peaks at 1,024 bytes.
+
+If the overload has to stay, a smaller queue trades data for latency:
 
     $ tmp/main --connections 64 --gap 500us --buffers 64 --jitter 0 --queue 4096
     ...

@@ -108,6 +108,20 @@ expect_text 'at most 4,096 bytes, on connection 0'
 expect_text '14,073,856 bytes in 13,744 chunks, worst 215 on connection 16'
 expect_text 'median 2.750 ms, p99 3.070 ms, longest 3.100 ms'
 
+# README.md tells the causes of a growing queue apart. That run is short of consumers.
+expect_exit 0 $overload --batch 1 --buffers 6400
+expect_text 'queues       at most 225,280 bytes'
+expect_exit 0 $overload --consumers 4
+expect_text 'queues       at most 1,024 bytes'
+
+# This one is short of buffers.
+expect_exit 0 --buffers 2 --chunks 10000
+expect_text 'queues       at most 1,850,506 bytes'
+expect_exit 0 --buffers 2 --chunks 10000 --consumers 100
+expect_text 'queues       at most 1,875,283 bytes'
+expect_exit 0 --buffers 4 --chunks 10000
+expect_text 'queues       at most 4,030 bytes'
+
 # A million completions, one every 10 us until the cancel, while nearly as many chunks are dropped.
 # The last drop comes just before the last completion, which leaves 999 chunks queued.
 expect_exit 0 --connections 1 --consumers 1 --chunks 1000000000 --gap 5us --work 10us --buffers 1 \
