@@ -28,6 +28,10 @@ Every byte that *arrived* was received, dropped or left queued. A chunk's *laten
 
 Completions that wait for a slot take turns. So do a group's stalled connections, which get one new request for each free buffer. But no buffer is set aside, so data on any open request may take it first. The new request then ends "out of buffers", and its connection goes to the back of the line. Under overload this can happen to one connection again and again, and that shows as the longest stall. With `--connections 3 --buffers 2 --gap 10us --work 5us --consumers 1 --jitter 0`, one stall lasts 9.990 ms of a 15.010 ms run.
 
+An exact fit can go either way. A buffer that's returned in the very microsecond that data arrives may or may not be free for it. With `--connections 1 --jitter 0 --gap 10us`, `--buffers 1 --work 10us` reports 999 stalls of no length, and `--buffers 2 --work 20us` reports none. So leave a margin, or use jitter. NOTES.md has the order within a microsecond.
+
+Some other runs to try:
+
     tmp/main --ring 2 --ring-start 65535 --work 60us     # a crowded ring, whose counters wrap at once
     tmp/main --cancel-at 10ms                            # cancel every request partway through
     tmp/main --misuse leak --misuse double-return        # a program with bugs

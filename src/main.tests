@@ -320,6 +320,49 @@ test "a resumed connection can lose its buffer again and again, in one long stal
 }
 
 // Only the chunks at 10 and 20 come before the cancel.
+// The connection books its next chunk just before a consumer begins on the last one.
+test "data finds its group dry if its turn was booked before that microsecond's return"
+    with scenarios {
+  arguments = "--connections 1 --jitter 0 --gap 10us --buffers 1 --work 10us"
+  report = """
+    time         10.010 ms, simulated
+    received     1,024,000 bytes in 1,000 buffers
+    throughput   102.30 MB/s, 99,900 buffers/s
+    connections  1 closed, 0 canceled
+    requests     1,000: 1 closed, 999 out of buffers, 0 canceled
+    stalls       999: 0.000 ms in all, longest 0.000 ms
+    buffers      at most 1 in use
+    ring         at most 2 slots in use, 0 waits for a slot
+    arrived      1,024,000 bytes in 1,000 chunks, 0 bytes left queued
+    queues       at most 1,024 bytes, on connection 0
+    drops        none
+    latency      median 0.010 ms, p99 0.010 ms, longest 0.010 ms
+    misuse       none
+    """
+  with_tool(() => expect run_command(arguments) == printed(report))
+}
+
+// Each return is booked 20 us ahead, and each chunk only 10 us ahead.
+test "data gets a buffer whose return in that microsecond was booked first" with scenarios {
+  arguments = "--connections 1 --jitter 0 --gap 10us --buffers 2 --work 20us"
+  report = """
+    time         10.020 ms, simulated
+    received     1,024,000 bytes in 1,000 buffers
+    throughput   102.20 MB/s, 99,800 buffers/s
+    connections  1 closed, 0 canceled
+    requests     1: 1 closed, 0 out of buffers, 0 canceled
+    stalls       none
+    buffers      at most 2 in use
+    ring         at most 2 slots in use, 0 waits for a slot
+    arrived      1,024,000 bytes in 1,000 chunks, 0 bytes left queued
+    queues       at most 1,024 bytes, on connection 0
+    drops        none
+    latency      median 0.020 ms, p99 0.020 ms, longest 0.020 ms
+    misuse       none
+    """
+  with_tool(() => expect run_command(arguments) == printed(report))
+}
+
 test "a cancel ends the request, and what was posted is still processed" with scenarios {
   with_tool(
     () => expect run_command("{steady} --work 8us --cancel-at 25us") == printed("""
