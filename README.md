@@ -72,6 +72,8 @@ If the overload has to stay, a smaller queue trades data for latency:
 
 The program is told of drops, so that it doesn't parse across missing bytes. The next kept chunk's first completion says how many bytes are missing before it, or else "closed" does. A trace shows that as "after 128 dropped".
 
+The exception is a connection that's canceled, or starved by the loss of its whole group. It gets no "closed", so it's never told of drops that come after the last byte that it received. It gets no bytes from beyond them either, so it can't misparse, but it would count too few losses. Only the report and the trace show those drops.
+
 ## Choosing a batch
 `--batch N` is the most completions that one reap takes, and is 8 by default. A consumer works through its batch alone, however many others are idle, and each buffer in it stays in use until its turn is over. This run has a consumer and a buffer for each connection, yet its stalls point at the buffers:
 

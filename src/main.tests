@@ -837,6 +837,37 @@ test "a cancel stops the arrivals, and leaves what's queued" with scenarios {
   with_tool(() => expect run_command("{exact} {arguments}") == printed(report))
 }
 
+test "a canceled connection isn't told of its last drops" with scenarios {
+  arguments = "--connections 1 --chunks 8 --chunk-size 64 --gap 10us --work 100us --buffers 1 --consumers 1 --jitter 0 --queue 64 --cancel-at 55us --trace"
+  report = """
+           0 us  request 0.1 is posted for group 0
+          10 us  request 0.1 completes: buffer 0.0, length 64
+          10 us  consumer 0 reaps 1
+          20 us  request 0.1 completes: FINAL, out of buffers
+          30 us  connection 0 drops a chunk, length 64
+          40 us  connection 0 drops a chunk, length 64
+          50 us  connection 0 drops a chunk, length 64
+          55 us  connection 0 is canceled while stalled
+         110 us  consumer 0 has processed buffer 0.0
+         110 us  consumer 0 returns buffer 0.0
+         110 us  consumer 0 reaps 1
+    time         0.110 ms, simulated
+    received     64 bytes in 1 buffer
+    throughput   0.58 MB/s, 9,090 buffers/s
+    connections  0 closed, 1 canceled
+    requests     1: 0 closed, 1 out of buffers, 0 canceled
+    stalls       1: 0.035 ms in all, longest 0.035 ms
+    buffers      at most 1 in use
+    ring         at most 1 slot in use, 0 waits for a slot
+    arrived      320 bytes in 5 chunks, 64 bytes left queued
+    queues       at most 64 bytes, on connection 0
+    drops        192 bytes in 3 chunks, worst 3 on connection 0
+    latency      median 0.100 ms, p99 0.100 ms, longest 0.100 ms
+    misuse       none
+    """
+  with_tool(() => expect run_command(arguments) == printed(report))
+}
+
 test "drops don't keep a starved run going, even until a later cancel" with scenarios {
   arguments = "--connections 1 --chunks 1000 --chunk-size 64 --gap 10us --buffers 1 --work 45us --queue 128 --misuse leak --cancel-at 5000us"
   report = """
