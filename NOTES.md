@@ -1,7 +1,7 @@
 # Notes
 
 ## Open questions about the spec
-- With `--coalesce`, a completion "goes on into the chunks that are queued behind it". What if `--queue` has dropped a chunk between two of those? We take it that the completion stops at the drop, even with room in its buffer, and the next one tells of it. A completion can only tell of a drop before its first byte, so going on would break rule 12.
+None.
 
 ## Rules that must always hold
 1. After a completion marked final, its request produces nothing more. Every request gets exactly one.
@@ -30,7 +30,7 @@
 - A final completion carries no data. It says why the request ended.
 - A group is dry when data arrives and finds no free buffer, and not as soon as the last one is taken. That data stays on the connection for the next request.
 - A chunk that's larger than a buffer is split over several, with a completion for each. Without `--coalesce`, a completion stops at the end of its chunk.
-- With `--coalesce`, a data completion goes on into the chunks behind it on its connection, until its buffer is full, the queue is empty or it comes to a drop. The rest of a chunk stays queued, and begins the next completion.
+- With `--coalesce`, a data completion goes on into the chunks behind it on its connection, until its buffer is full, the queue is empty or it comes to a drop, which the next completion tells of. The rest of a chunk stays queued, and begins the next completion.
 - Such a completion's bytes are chosen when it's posted, so they include what arrived during a stall or a wait for a slot, even in that very microsecond. It never waits for more.
 - However many chunks it holds, a completion has one buffer, one slot, one turn, one `--work` and one line in the trace, which shows its whole length.
 - A connection has one open request at most. Connection `c` uses group `c` modulo the number of groups.
