@@ -38,7 +38,7 @@ None.
 - A queue has no limit unless `--queue` gives one, of at least 1 byte. A chunk that would take it past that is dropped whole.
 - The chunks that arrive in a microsecond are kept or dropped before any completion is posted in it. They go by connection number, and then in the order they were sent. The trace shows their drops first in that microsecond, after only the run's opening requests.
 - After those arrivals, connections and consumers act one at a time, in the order in which they booked their turns, however long ago that was. Neither returns nor data always go first.
-- A consumer books a buffer's return when it begins to process it. A connection books its next data just after it posts its previous completion, or at the start of the run, or when the chunk that it was waiting for is dropped. One that's woken, by a completion, a slot or a new request, books a turn then, behind all that are already booked.
+- A consumer books a buffer's return when it begins to process it. A connection books its next data just after it posts its previous completion, or at the start of the run, or when the chunk that it was waiting for is dropped. That turn is at the data's arrival, or in the same microsecond if it has already arrived. A connection or consumer that's woken, by a completion, a slot or a new request, books a turn then, behind all that are already booked.
 - So a returned buffer is free for data that arrives in the same microsecond if its processing began before the connection booked that data. With `--connections 1 --jitter 0 --gap 10us`:
   - With `--buffers 1 --work 10us`, the connection posts at 10 us and books 20 us, and only then does a consumer reap that buffer and book 20 us. The data goes first and finds the group dry, so each chunk after the first has a stall of no length.
   - With `--buffers 2 --work 20us`, the return at 30 us was booked at 10 us, and the data at 30 us was booked at 20 us. The return goes first, so there's no stall.

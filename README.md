@@ -60,7 +60,7 @@ A peak that keeps pace with `--chunks`, as this one does, means that no queue is
 
 1. **Batches hold up buffers while consumers are idle.** Try `--batch 1`, and see "Choosing a batch" below.
 2. **There are too few buffers.** Try many more `--buffers`. `--buffers 2 --chunks 10000` peaks at 1,850,506 bytes. `--consumers 100` doesn't help (1,875,283), but `--buffers 4` does (4,030). Each group needs enough for its own connections, and a leak uses them up.
-3. **The consumers can't keep up.** Try more `--consumers`, or less `--work`. Together they can process at most `--consumers` buffers in each `--work`, which is 100,000 a second by default. The run above gets 99,909, so they're never idle. Neither `--batch 1` nor `--buffers 6400` helps it, but with `--consumers 4` it peaks at 1,024 bytes.
+3. **The consumers can't keep up.** Try more `--consumers`, or less `--work`. Together they can process at most `--consumers` buffers in each `--work`, which is 100,000 a second by default. The run above gets 99,909, so they're hardly ever idle. Neither `--batch 1` nor `--buffers 6400` helps it, but with `--consumers 4` it peaks at 1,024 bytes.
 
 If the overload has to stay, a smaller queue trades data for latency:
 
@@ -75,7 +75,7 @@ The program is told of drops, so that it doesn't parse across missing bytes. The
 The exception is a connection that's canceled, or starved by the loss of its whole group. It gets no "closed", so it's never told of drops that come after the last byte that it received. It gets no bytes from beyond them either, so it can't misparse, but it would count too few losses. Only the report and the trace show those drops.
 
 ## Choosing a batch
-`--batch N` is the most completions that one reap takes, and is 8 by default. A consumer works through its batch alone, however many others are idle, and each buffer in it stays in use until its turn is over. This run has a consumer and a buffer for each connection, yet its stalls point at the buffers:
+`--batch N` is the most completions that one reap takes, and is 8 by default. A consumer works through its batch alone, however many others are idle, and each buffer in it stays in use until that consumer has processed it. This run has a consumer and a buffer for each connection, yet its stalls point at the buffers:
 
     $ tmp/main --connections 16 --consumers 16 --gap 35us --jitter 0
     ...
