@@ -201,6 +201,26 @@ test "each piece of a split chunk takes a turn of its own" with scenarios {
   with_tool(() => expect run_command("{exact} {arguments}") == printed(report))
 }
 
+test "a crowded ring loses nothing when its counters wrap" with scenarios {
+  arguments = "--connections 3 --chunks 6 --gap 10us --work 17us --ring 2 --ring-start 65533 --batch 2 --consumers 2 --jitter 0"
+  report = """
+    time         0.163 ms, simulated
+    received     18,432 bytes in 18 buffers
+    throughput   113.08 MB/s, 110,429 buffers/s
+    connections  3 closed, 0 canceled
+    requests     3: 3 closed, 0 out of buffers, 0 canceled
+    stalls       none
+    buffers      at most 5 in use
+    ring         at most 2 slots in use, 16 waits for a slot
+    arrived      18,432 bytes in 18 chunks, 0 bytes left queued
+    queues       at most 3,072 bytes, on connection 0
+    drops        none
+    latency      median 0.055 ms, p99 0.103 ms, longest 0.103 ms
+    misuse       none
+    """
+  with_tool(() => expect run_command(arguments) == printed(report))
+}
+
 test "twins that compete for one buffer take turns" with scenarios {
   arguments = "--connections 2 --gap 10us --work 10us --buffers 1 --cancel-at 5ms"
   report = """
@@ -495,6 +515,38 @@ test "a close at the very time of the cancel is canceled" with scenarios {
   })
 }
 
+test "a cancel at time 0 goes ahead of every close, even through a ring of one slot"
+    with scenarios {
+  arguments = "--connections 3 --chunks 0 --cancel-at 0us --ring 1 --consumers 1 --jitter 0 --trace"
+  report = """
+           0 us  request 0.1 is posted for group 0
+           0 us  request 1.1 is posted for group 0
+           0 us  request 2.1 is posted for group 0
+           0 us  request 0.1 completes: FINAL, canceled
+           0 us  connection 1 waits for a slot in the ring
+           0 us  consumer 0 reaps 1
+           0 us  request 1.1 completes: FINAL, canceled
+           0 us  connection 2 waits for a slot in the ring
+           0 us  consumer 0 reaps 1
+           0 us  request 2.1 completes: FINAL, canceled
+           0 us  consumer 0 reaps 1
+    time         0.000 ms, simulated
+    received     0 bytes in 0 buffers
+    throughput   not measured, since no time passed
+    connections  0 closed, 3 canceled
+    requests     3: 0 closed, 0 out of buffers, 3 canceled
+    stalls       none
+    buffers      at most 0 in use
+    ring         at most 1 slot in use, 2 waits for a slot
+    arrived      0 bytes in 0 chunks, 0 bytes left queued
+    queues       none
+    drops        none
+    latency      none
+    misuse       none
+    """
+  with_tool(() => expect run_command(arguments) == printed(report))
+}
+
 // The second consumer sees the stall at 20, and the buffer isn't back until 35.
 test "a connection that's stalled at the cancel gets no new request" with scenarios {
   with_tool(() => {
@@ -578,6 +630,28 @@ test "a stall ends at the cancel, though its final completion is posted later" w
   with_tool(() => expect run_command("{exact} {arguments}") == printed(report))
 }
 
+// Both connections close at 20, and the consumer is busy until 38.
+test "a cancel after every close leaves the last buffers to be processed" with scenarios {
+  arguments =
+    "--connections 2 --chunks 2 --gap 10us --work 7us --consumers 1 --cancel-at 35us --jitter 0"
+  report = """
+    time         0.038 ms, simulated
+    received     4,096 bytes in 4 buffers
+    throughput   107.79 MB/s, 105,263 buffers/s
+    connections  2 closed, 0 canceled
+    requests     2: 2 closed, 0 out of buffers, 0 canceled
+    stalls       none
+    buffers      at most 3 in use
+    ring         at most 4 slots in use, 0 waits for a slot
+    arrived      4,096 bytes in 4 chunks, 0 bytes left queued
+    queues       at most 1,024 bytes, on connection 0
+    drops        none
+    latency      median 0.011 ms, p99 0.018 ms, longest 0.018 ms
+    misuse       none
+    """
+  with_tool(() => expect run_command(arguments) == printed(report))
+}
+
 test "a cancel after the end changes nothing" with scenarios {
   with_tool(() => expect run_command("{steady} --cancel-at 1h") == run_command(steady))
 }
@@ -637,6 +711,72 @@ test "other misuse is reported, and changes nothing else" with scenarios {
     expect run_command("{steady} --misuse {kind} --misuse-every 2")
       == CommandResult { exit_code: 1, stdout }
   })
+}
+
+test "each kind of misuse keeps its own schedule, and has its own line" with scenarios {
+  arguments = "--connections 2 --chunks 3 --gap 10us --work 13us --buffers 2 --consumers 1 --misuse late-read --misuse double-return --misuse double-post --misuse unknown-group --misuse-every 3 --jitter 0 --trace"
+  report = """
+           0 us  misuse: the program posted a request that named an unknown group
+           0 us  request 0.1 is posted for group 0
+           0 us  misuse: the program posted a request on a connection that already had one
+           0 us  request 1.1 is posted for group 0
+          10 us  request 0.1 completes: buffer 0.0, length 1024
+          10 us  request 1.1 completes: buffer 0.1, length 1024
+          10 us  consumer 0 reaps 2
+          20 us  request 0.1 completes: FINAL, out of buffers
+          20 us  request 1.1 completes: FINAL, out of buffers
+          23 us  consumer 0 has processed buffer 0.0
+          23 us  consumer 0 returns buffer 0.0
+          23 us  misuse: the program read a buffer that it no longer held
+          23 us  misuse: the program returned a buffer that it no longer held
+          36 us  consumer 0 has processed buffer 0.1
+          36 us  consumer 0 returns buffer 0.1
+          36 us  consumer 0 reaps 2
+          36 us  request 0.2 is posted for group 0
+          36 us  misuse: the program posted a request that named an unknown group
+          36 us  request 1.2 is posted for group 0
+          36 us  misuse: the program posted a request on a connection that already had one
+          36 us  request 0.2 completes: buffer 0.1, length 1024
+          36 us  request 1.2 completes: buffer 0.0, length 1024
+          36 us  consumer 0 reaps 2
+          36 us  request 0.2 completes: FINAL, out of buffers
+          36 us  request 1.2 completes: FINAL, out of buffers
+          49 us  consumer 0 has processed buffer 0.1
+          49 us  consumer 0 returns buffer 0.1
+          62 us  consumer 0 has processed buffer 0.0
+          62 us  consumer 0 returns buffer 0.0
+          62 us  misuse: the program read a buffer that it no longer held
+          62 us  misuse: the program returned a buffer that it no longer held
+          62 us  consumer 0 reaps 2
+          62 us  request 0.3 is posted for group 0
+          62 us  request 1.3 is posted for group 0
+          62 us  request 0.3 completes: buffer 0.0, length 1024
+          62 us  request 0.3 completes: FINAL, closed
+          62 us  request 1.3 completes: buffer 0.1, length 1024
+          62 us  request 1.3 completes: FINAL, closed
+          62 us  consumer 0 reaps 4
+          75 us  consumer 0 has processed buffer 0.0
+          75 us  consumer 0 returns buffer 0.0
+          88 us  consumer 0 has processed buffer 0.1
+          88 us  consumer 0 returns buffer 0.1
+    time         0.088 ms, simulated
+    received     6,144 bytes in 6 buffers
+    throughput   69.82 MB/s, 68,181 buffers/s
+    connections  2 closed, 0 canceled
+    requests     6: 2 closed, 4 out of buffers, 0 canceled
+    stalls       4: 0.084 ms in all, longest 0.026 ms
+    buffers      at most 2 in use
+    ring         at most 4 slots in use, 0 waits for a slot
+    arrived      6,144 bytes in 6 chunks, 0 bytes left queued
+    queues       at most 2,048 bytes, on connection 0
+    drops        none
+    latency      median 0.029 ms, p99 0.058 ms, longest 0.058 ms
+    misuse       posted a request that named an unknown group: 2 times, first at 0.000 ms
+    misuse       posted a request on a connection that already had one: 2 times, first at 0.000 ms
+    misuse       read a buffer that it no longer held: 2 times, first at 0.023 ms
+    misuse       returned a buffer that it no longer held: 2 times, first at 0.023 ms
+    """
+  with_tool(() => expect run_command(arguments) == printed(report, exit_code: 1))
 }
 
 test "a trace shows each event, and then the same report" with scenarios {
@@ -891,13 +1031,53 @@ test "drops don't keep a starved run going, even until a later cancel" with scen
 // Connection 0 loses its group's only buffer at 13, and stalls at 20. Connection 1 closes at 50,
 // and its last buffer is processed at 53.
 test "a starved connection goes on dropping while another keeps the run going" with scenarios {
-  arguments = "--connections 2 --groups 2 --buffers 1 --chunks 5 --chunk-size 10 --gap 10us --work 3us --queue 10 --misuse leak"
-  with_tool(() => {
-    report = run_command("{exact} {arguments}").stdout
-    expect report.contains("1 closed, 0 canceled, 1 starved")
-    expect report.contains("100 bytes in 10 chunks, 10 bytes left queued")
-    expect report.contains("30 bytes in 3 chunks, worst 3 on connection 0")
-  })
+  arguments = "--connections 2 --groups 2 --buffers 1 --chunks 5 --chunk-size 10 --gap 10us --work 3us --queue 10 --consumers 1 --misuse leak --jitter 0 --trace"
+  report = """
+           0 us  request 0.1 is posted for group 0
+           0 us  request 1.1 is posted for group 1
+          10 us  request 0.1 completes: buffer 0.0, length 10
+          10 us  request 1.1 completes: buffer 1.0, length 10
+          10 us  consumer 0 reaps 2
+          13 us  consumer 0 has processed buffer 0.0
+          13 us  misuse: consumer 0 lost buffer 0.0
+          16 us  consumer 0 has processed buffer 1.0
+          16 us  consumer 0 returns buffer 1.0
+          20 us  request 0.1 completes: FINAL, out of buffers
+          20 us  request 1.1 completes: buffer 1.0, length 10
+          20 us  consumer 0 reaps 2
+          23 us  consumer 0 has processed buffer 1.0
+          23 us  consumer 0 returns buffer 1.0
+          30 us  connection 0 drops a chunk, length 10
+          30 us  request 1.1 completes: buffer 1.0, length 10
+          30 us  consumer 0 reaps 1
+          33 us  consumer 0 has processed buffer 1.0
+          33 us  consumer 0 returns buffer 1.0
+          40 us  connection 0 drops a chunk, length 10
+          40 us  request 1.1 completes: buffer 1.0, length 10
+          40 us  consumer 0 reaps 1
+          43 us  consumer 0 has processed buffer 1.0
+          43 us  consumer 0 returns buffer 1.0
+          50 us  connection 0 drops a chunk, length 10
+          50 us  request 1.1 completes: buffer 1.0, length 10
+          50 us  request 1.1 completes: FINAL, closed
+          50 us  consumer 0 reaps 2
+          53 us  consumer 0 has processed buffer 1.0
+          53 us  consumer 0 returns buffer 1.0
+    time         0.053 ms, simulated
+    received     60 bytes in 6 buffers
+    throughput   1.13 MB/s, 113,207 buffers/s
+    connections  1 closed, 0 canceled, 1 starved by the loss of a whole group
+    requests     2: 1 closed, 1 out of buffers, 0 canceled
+    stalls       1: 0.033 ms in all, longest 0.033 ms
+    buffers      at most 2 in use
+    ring         at most 2 slots in use, 0 waits for a slot
+    arrived      100 bytes in 10 chunks, 10 bytes left queued
+    queues       at most 10 bytes, on connection 0
+    drops        30 bytes in 3 chunks, worst 3 on connection 0
+    latency      median 0.003 ms, p99 0.006 ms, longest 0.006 ms
+    misuse       lost a buffer: 1 time, first at 0.013 ms
+    """
+  with_tool(() => expect run_command(arguments) == printed(report, exit_code: 1))
 }
 
 test "a microsecond's drops come first in the trace, by connection" with scenarios {
@@ -1278,6 +1458,108 @@ test "a coalesced completion stops at a drop, and the next one tells of it" with
   })
 }
 
+test "a backlog drains in full buffers as far as its drops" with scenarios {
+  arguments = "--connections 1 --chunks 12 --chunk-size 40 --buffer-size 100 --gap 10us --buffers 1 --work 47us --queue 160 --consumers 1 --coalesce --jitter 0 --trace"
+  report = """
+           0 us  request 0.1 is posted for group 0
+          10 us  request 0.1 completes: buffer 0.0, length 40
+          10 us  consumer 0 reaps 1
+          20 us  request 0.1 completes: FINAL, out of buffers
+          57 us  consumer 0 has processed buffer 0.0
+          57 us  consumer 0 returns buffer 0.0
+          57 us  consumer 0 reaps 1
+          57 us  request 0.2 is posted for group 0
+          57 us  request 0.2 completes: buffer 0.0, length 100
+          57 us  consumer 0 reaps 1
+          57 us  request 0.2 completes: FINAL, out of buffers
+          80 us  connection 0 drops a chunk, length 40
+          90 us  connection 0 drops a chunk, length 40
+         100 us  connection 0 drops a chunk, length 40
+         104 us  consumer 0 has processed buffer 0.0
+         104 us  consumer 0 returns buffer 0.0
+         104 us  consumer 0 reaps 1
+         104 us  request 0.3 is posted for group 0
+         104 us  request 0.3 completes: buffer 0.0, length 100
+         104 us  consumer 0 reaps 1
+         104 us  request 0.3 completes: FINAL, out of buffers
+         151 us  consumer 0 has processed buffer 0.0
+         151 us  consumer 0 returns buffer 0.0
+         151 us  consumer 0 reaps 1
+         151 us  request 0.4 is posted for group 0
+         151 us  request 0.4 completes: buffer 0.0, length 40
+         151 us  consumer 0 reaps 1
+         151 us  request 0.4 completes: FINAL, out of buffers
+         198 us  consumer 0 has processed buffer 0.0
+         198 us  consumer 0 returns buffer 0.0
+         198 us  consumer 0 reaps 1
+         198 us  request 0.5 is posted for group 0
+         198 us  request 0.5 completes: buffer 0.0, length 80, after 120 dropped
+         198 us  request 0.5 completes: FINAL, closed
+         198 us  consumer 0 reaps 2
+         245 us  consumer 0 has processed buffer 0.0
+         245 us  consumer 0 returns buffer 0.0
+    time         0.245 ms, simulated
+    received     360 bytes in 5 buffers
+    throughput   1.47 MB/s, 20,408 buffers/s
+    connections  1 closed, 0 canceled
+    requests     5: 1 closed, 4 out of buffers, 0 canceled
+    stalls       4: 0.178 ms in all, longest 0.047 ms
+    buffers      at most 1 in use
+    ring         at most 2 slots in use, 0 waits for a slot
+    arrived      480 bytes in 12 chunks, 0 bytes left queued
+    queues       at most 160 bytes, on connection 0
+    drops        120 bytes in 3 chunks, worst 3 on connection 0
+    latency      median 0.091 ms, p99 0.135 ms, longest 0.135 ms
+    misuse       none
+    """
+  with_tool(() => expect run_command(arguments) == printed(report))
+}
+
+test "a run that takes no time still coalesces, stalls and drops" with scenarios {
+  arguments = "--connections 2 --chunks 3 --chunk-size 100 --buffer-size 128 --gap 0us --work 0us --buffers 1 --groups 5 --queue 200 --consumers 1 --coalesce --jitter 0 --trace"
+  report = """
+           0 us  request 0.1 is posted for group 0
+           0 us  request 1.1 is posted for group 1
+           0 us  connection 0 drops a chunk, length 100
+           0 us  connection 1 drops a chunk, length 100
+           0 us  request 0.1 completes: buffer 0.0, length 128
+           0 us  request 1.1 completes: buffer 1.0, length 128
+           0 us  consumer 0 reaps 2
+           0 us  request 0.1 completes: FINAL, out of buffers
+           0 us  request 1.1 completes: FINAL, out of buffers
+           0 us  consumer 0 has processed buffer 0.0
+           0 us  consumer 0 returns buffer 0.0
+           0 us  consumer 0 has processed buffer 1.0
+           0 us  consumer 0 returns buffer 1.0
+           0 us  consumer 0 reaps 2
+           0 us  request 0.2 is posted for group 0
+           0 us  request 1.2 is posted for group 1
+           0 us  request 0.2 completes: buffer 0.0, length 72
+           0 us  request 0.2 completes: FINAL, closed, after 100 dropped
+           0 us  request 1.2 completes: buffer 1.0, length 72
+           0 us  request 1.2 completes: FINAL, closed, after 100 dropped
+           0 us  consumer 0 reaps 4
+           0 us  consumer 0 has processed buffer 0.0
+           0 us  consumer 0 returns buffer 0.0
+           0 us  consumer 0 has processed buffer 1.0
+           0 us  consumer 0 returns buffer 1.0
+    time         0.000 ms, simulated
+    received     400 bytes in 4 buffers
+    throughput   not measured, since no time passed
+    connections  2 closed, 0 canceled
+    requests     4: 2 closed, 2 out of buffers, 0 canceled
+    stalls       2: 0.000 ms in all, longest 0.000 ms
+    buffers      at most 2 in use
+    ring         at most 4 slots in use, 0 waits for a slot
+    arrived      600 bytes in 6 chunks, 0 bytes left queued
+    queues       at most 200 bytes, on connection 0
+    drops        200 bytes in 2 chunks, worst 1 on connection 0
+    latency      median 0.000 ms, p99 0.000 ms, longest 0.000 ms
+    misuse       none
+    """
+  with_tool(() => expect run_command(arguments) == printed(report))
+}
+
 // Most buffers hold one fresh chunk, but most chunks wait out a long stall.
 test "the median counts each chunk of a backlog, though few buffers hold them" with scenarios {
   arguments = "--chunk-size 64 --gap 10us --jitter 0 --coalesce"
@@ -1437,6 +1719,7 @@ test "a leaked buffer has a latency for each of its chunks" with scenarios {
 
 test "a value out of range is refused, by its option's name" with scenarios {
   (option, value) = each(
+    ("--ring", "3"),
     ("--ring", "12"),
     ("--ring", "65536"),
     ("--buffers", "65537"),
