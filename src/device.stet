@@ -237,6 +237,13 @@ pub fn Device.is_out_of_buffers(self, connection: Int) -> Bool {
   @connections[connection].status is :idle(some(:out_of_buffers))
 }
 
+// How much of the connection's stream has been received, or told as dropped.
+pub fn Device.position(self, connection: Int) -> ByteCount {
+  claim result == bytes_in(@ring.posted, connection)
+
+  @connections[connection].position
+}
+
 pub fn Device.post_receive(edit self, connection: Int, group: Int) -> RequestId fails Misuse {
   claim succeeds
     == (0 <= group < @groups.size and (old @connections)[connection].status is :idle(_))

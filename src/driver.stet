@@ -8,6 +8,7 @@ pub shared port Nic = Device {
   post_canceled,
   open_request,
   is_out_of_buffers,
+  position,
   deliver,
   close,
   free_slots,

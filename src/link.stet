@@ -9,61 +9,84 @@ import ./slots { post_in_turn }
 import ./timeline { Actor }
 import ./traffic { Chunk, Chunks, stream_bytes }
 
+// A queue only knows places in the stream, so that its bytes take no memory. `chunks` goes through
+// the connection's traffic a second time, to find which chunk is at each place.
+type Link { connection: Int, actor: read Actor, options: read Options, chunks: Chunks }
+
 // Chunks arrive on their own schedule. Those that can't be delivered yet queue on the connection,
 // so this task falls behind that schedule and then catches up.
 pub fn run(actor: Actor, options: Options, connection: Int) {
-  var posted_end: ByteCount = 0  // All between this and the queue's front has been dropped.
-  var last_loan: Loan? = none    // The buffer whose bytes end there.
-  for chunk in Chunks(options, connection) {
-    // An earlier chunk's completion went on into this one. No other actor has had a turn since, so
-    // its buffer has yet to be processed.
-    if chunk.start < posted_end and last_loan is some(loan) {
-      record(:dequeued(loan, chunk.arrival))
-    }
-
-    while Network.front(connection) < chunk.end {
-      actor.sleep_until(chunk.arrival)
-      arrivals.catch_up()
-      if not wait_for_request(actor, connection) { return }
-
-      offset = Network.front(connection)
-      if offset >= chunk.end { break }  // It was dropped just now.
-
-      dropped = offset - posted_end
-      posted = post_in_turn(actor, connection, () => {
-        Nic.deliver(connection, next_bytes(options, connection, chunk), dropped)
-      })
-
-      completion = posted else return
-      Stalled.note_posted(options.group_of(connection), connection)
-      if completion.outcome is :data(loan, _, length) {
-        posted_end = offset + length
-        last_loan = loan
-        Network.remove(connection, length)
-        record(:dequeued(loan, chunk.arrival))
-      }
-    }
+  var link = Link { connection, actor, options, chunks: Chunks(options, connection) }
+  while link.next_chunk() is some(chunk) {
+    // Even if the chunk has arrived, each of its completions takes a turn of its own.
+    actor.sleep_until(chunk.arrival)
+    arrivals.catch_up()
+    if not link.wait_for_request() { return }
+    if link.was_dropped(chunk) { continue }
+    if not link.post_data(chunk) { return }
   }
 
   // A cancel at time 0 has to go first, though a connection with no chunks hasn't slept yet.
   if options.cancel_at == 0s { actor.sleep_until(0) }
-  if not wait_for_request(actor, connection) { return }
-  dropped = Network.front(connection) - posted_end
-  _ = post_in_turn(actor, connection, () => Nic.close(connection, dropped))
+  if link.wait_for_request() { link.post_close() }
+}
+
+// The first chunk with bytes that are neither posted nor dropped. It may have yet to arrive.
+fn Link.next_chunk(edit self) -> Chunk? { @chunks.advance_to(Network.front(@connection)) }
+
+// Returns false if the connection never gets another request.
+fn Link.wait_for_request(self) -> Bool {
+  Nic.open_request(@connection) is not none or @actor.wait_for(:request(@connection))
+}
+
+// Whether the next chunk was dropped as it arrived, which takes the queue's front past it.
+fn Link.was_dropped(self, chunk: Chunk) -> Bool { Network.front(@connection) >= chunk.end }
+
+// How many bytes have been dropped between the last that was posted and the queue's front.
+fn Link.untold_drops(self) -> ByteCount { Network.front(@connection) - Nic.position(@connection) }
+
+// Posts one completion for the queue's front, which is in `chunk`. That's "out of buffers" if the
+// group is dry. Returns false if the request is canceled first.
+fn Link.post_data(edit self, chunk: Chunk) -> Bool {
+  completion = post_in_turn(@actor, @connection, () => {
+    Nic.deliver(@connection, @next_bytes(chunk), @untold_drops())
+  }) else return false
+
+  Stalled.note_posted(@options.group_of(@connection), @connection)
+  if completion.outcome is :data(loan, offset, length) {
+    Network.remove(@connection, length)
+    @record_chunks_in(loan, offset, offset + length)
+  }
+
+  true
 }
 
 // What a completion takes if it's posted now, when the queue's front is in `chunk`. It never goes
 // past a drop, since it can only tell of one that's before its first byte.
-fn next_bytes(options: Options, connection: Int, chunk: Chunk) -> List<u8> {
+fn Link.next_bytes(self, chunk: Chunk) -> List<u8> {
   // A dry group takes none. Making them anyway would cost a whole backlog at each try in a stall.
-  if Nic.free_buffers(options.group_of(connection)) == 0 { return [] }
+  if Nic.free_buffers(@options.group_of(@connection)) == 0 { return [] }
 
-  offset = Network.front(connection)
-  available = if options.coalesce { Network.unbroken_size(connection) } else { chunk.end - offset }
-  stream_bytes(connection, offset, Int(min(available, options.buffer_size)))
+  offset = Network.front(@connection)
+  available = if @options.coalesce {
+    Network.unbroken_size(@connection)
+  } else {
+    chunk.end - offset
+  }
+
+  stream_bytes(@connection, offset, Int(min(available, @options.buffer_size)))
 }
 
-// Returns false if the connection never gets another request.
-fn wait_for_request(actor: Actor, connection: Int) -> Bool {
-  Nic.open_request(connection) is not none or actor.wait_for(:request(connection))
+// A buffer holds each chunk that has any bytes from `start` up to `end` in the stream.
+fn Link.record_chunks_in(edit self, loan: Loan, start: ByteCount, end: ByteCount) {
+  var place = start
+  while place < end {
+    chunk = @chunks.advance_to(place) else panic("a buffer's bytes were sent")
+    record(:dequeued(loan, chunk.arrival))
+    place = chunk.end
+  }
+}
+
+fn Link.post_close(self) {
+  _ = post_in_turn(@actor, @connection, () => Nic.close(@connection, @untold_drops()))
 }

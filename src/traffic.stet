@@ -45,7 +45,7 @@ pub type Chunks {
   gap: Duration,
   chunk_size: Int,
   remaining: Int,
-  previous: Chunk = Chunk { arrival: 0, start: 0, end: 0 },
+  latest: Chunk = Chunk { arrival: 0, start: 0, end: 0 },
 }
 
 pub fn Chunks.new(options: Options, connection: Int) -> Chunks {
@@ -61,15 +61,25 @@ pub Chunks is Iterator {
   fn next(edit self) -> Chunk? {
     if @remaining == 0 { return none }
     @remaining -= 1
-    arrival = @previous.arrival + @dice.vary_time(@gap)
-    @previous = Chunk {
-      arrival,
-      start: @previous.end,
-      end: @previous.end + @dice.vary(@chunk_size),
-    }
+    arrival = @latest.arrival + @dice.vary_time(@gap)
+    @latest = Chunk { arrival, start: @latest.end, end: @latest.end + @dice.vary(@chunk_size) }
 
-    @previous
+    @latest
   }
+}
+
+// Returns the chunk that has the byte at `place`, or none if the stream ends before that. It can't
+// go back to a chunk that it has passed.
+pub fn Chunks.advance_to(edit self, place: ByteCount) -> Chunk? {
+  require place >= @latest.start
+
+  while @latest.end <= place { _ = try @next() }
+  @latest
+}
+
+test "advancing to a place finds its chunk, as often as it's asked" {
+  var chunks = Chunks(Options { chunks: 3, chunk_size: 10, gap: 5us, jitter: 0 }, 0)
+  expect [0, 9, 20, 29, 30].map(place => chunks.advance_to(place)?.arrival) == [5, 5, 15, 15, none]
 }
 
 test "sizes cover the jitter's whole range, and no more" {
