@@ -26,8 +26,6 @@ pub fn run(actor: Actor, options: Options, connection: Int) {
     if not link.post_data(chunk) { return }
   }
 
-  // A cancel at time 0 has to go first, though a connection with no chunks hasn't slept yet.
-  if options.cancel_at == 0s { actor.sleep_until(0) }
   if link.wait_for_request() { link.post_close() }
 }
 

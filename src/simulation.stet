@@ -31,24 +31,31 @@ pub fn run(options: Options) {
   }
 }
 
+// The actors take their first turns in this order. So every consumer is waiting before anything is
+// posted, and the director goes ahead of every connection.
 fn play(actor: Actor, options: Options, number: Int) {
-  if number == 0 {
+  if number < options.consumers {
+    consumer.run(actor, options, number)
+  } else if number == options.consumers {
     direct(actor, options)
-  } else if number <= options.consumers {
-    consumer.run(actor, options, number - 1)
   } else {
-    link.run(actor, options, number - 1 - options.consumers)
+    link.run(actor, options, number - options.consumers - 1)
   }
 }
 
+// A cancel goes ahead of every other turn in its microsecond. One at time 0 is part of this first
+// turn, and a later one is booked before any connection or consumer books a turn.
 fn direct(actor: Actor, options: Options) {
   for connection in 0..options.connections { requests.post(options, connection) }
-  if options.cancel_at is some(delay) {
+
+  delay = options.cancel_at else return
+  if delay > 0s {
     actor.sleep(delay)
 
     // With nobody else due, the run has already ended, even if it left some connections starved.
     if not Timeline.has_turns_booked() { return }
     arrivals.catch_up()
-    requests.cancel_all(actor, options)
   }
+
+  requests.cancel_all(actor, options)
 }
