@@ -5,7 +5,7 @@ import ./completion { ByteCount }
 import ./journal { Event, Journal }
 import ./options { Options }
 import ./queue { Queue }
-import ./timeline { Time, Timeline }
+import ./timeline { Actor, Time, Timeline }
 import ./traffic { Chunk, Chunks }
 
 pub shared port Network = Arrivals { admit_next, front, unbroken_size, remove }
@@ -64,8 +64,23 @@ fn Arrivals.unbroken_size(self, connection: Int) -> ByteCount {
 
 fn Arrivals.remove(edit self, connection: Int, length: Int) { @queues[connection].remove(length) }
 
-// Call this after each sleep, before anything else happens, unless the run has ended.
-pub fn catch_up() {
+// Sleeps, and then brings in the chunks that have come due, before anything else can happen.
+// `simulation.run` claims that this and the next function are the only ways to sleep.
+pub fn sleep_until(actor: Actor, time: Time) {
+  actor.sleep_until(time)
+  catch_up()
+}
+
+// This sleep doesn't keep the run going. If nobody else has a turn to come, the run is already
+// over, even if it left some connections starved. Then no more chunks arrive, and it returns false.
+pub fn sleep_unless_run_ends(actor: Actor, time: Time) -> Bool {
+  actor.sleep_until(time)
+  if not Timeline.has_turns_booked() { return false }
+  catch_up()
+  true
+}
+
+fn catch_up() {
   now = Timeline.now()
   while Network.admit_next(now) is some((time, event)) { Journal.add(time, event) }
 }

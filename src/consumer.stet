@@ -46,8 +46,7 @@ fn Consumer.handle(edit self, take reaped: Reaped) {
 
 fn Consumer.process(edit self, completion: Completion, lease: Lease) {
   :data(loan, offset, length) = completion.outcome else panic("only data has a lease")
-  @actor.sleep_until(Timeline.now() + @dice.vary_time(@options.work))
-  arrivals.catch_up()
+  arrivals.sleep_until(@actor, Timeline.now() + @dice.vary_time(@options.work))
 
   // This comes after the work, so that it would notice a buffer that was reused in the meantime.
   if lease.read() != stream_bytes(completion.request.connection, offset, length) {

@@ -19,8 +19,7 @@ pub fn run(actor: Actor, options: Options, connection: Int) {
   var link = Link { connection, actor, options, chunks: Chunks(options, connection) }
   while link.next_chunk() is some(chunk) {
     // Even if the chunk has arrived, each of its completions takes a turn of its own.
-    actor.sleep_until(chunk.arrival)
-    arrivals.catch_up()
+    arrivals.sleep_until(actor, chunk.arrival)
     if not link.wait_for_request() { return }
     if link.was_dropped(chunk) { continue }
     if not link.post_data(chunk) { return }

@@ -17,6 +17,9 @@ pub fn run(options: Options) {
   claim never uses Clock
   claim never uses Random
 
+  // Time only passes in a sleep, and these two bring in the chunks that arrived during it.
+  claim never uses Actor.sleep_until except [arrivals.sleep_until, arrivals.sleep_unless_run_ends]
+
   actor_count = 1 + options.consumers + options.connections
   with Nic = Device(options.layout()),
       Timeline = Schedule(actor_count),
@@ -49,13 +52,7 @@ fn direct(actor: Actor, options: Options) {
   for connection in 0..options.connections { requests.post(options, connection) }
 
   delay = options.cancel_at else return
-  if delay > 0s {
-    actor.sleep(delay)
-
-    // With nobody else due, the run has already ended, even if it left some connections starved.
-    if not Timeline.has_turns_booked() { return }
-    arrivals.catch_up()
+  if delay == 0s or arrivals.sleep_unless_run_ends(actor, delay.micros()) {
+    requests.cancel_all(actor, options)
   }
-
-  requests.cancel_all(actor, options)
 }

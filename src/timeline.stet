@@ -106,14 +106,13 @@ fn Actor.wait_for_turn(self) {
   }
 }
 
-// Others that are due by then go first, even if the time has already come.
+// Others that are due by then go first, even if the time has already come. In a run, actors sleep
+// through `arrivals.sleep_until`.
 pub fn Actor.sleep_until(self, time: Time) {
   Timeline.book(@number, time)
   Timeline.pass_turn()
   @wait_for_turn()
 }
-
-pub fn Actor.sleep(self, duration: Duration) { @sleep_until(Timeline.now() + duration.micros()) }
 
 // Returns false if nobody is left to wake it. The run is then over, and the actor has to return.
 // One that was woken too soon can get its place back by giving the same rank.

@@ -8,6 +8,8 @@ fn Entries.all(self) -> List<Text> { @lines }
 
 fn note(text: Str) { Diary.note(Timeline.now(), text) }
 
+fn Actor.sleep(self, duration: Duration) { @sleep_until(Timeline.now() + duration.micros()) }
+
 with Timeline = Schedule(3), Diary = Entries {}
 
 fn run_three(work: concurrent fn(Int, Actor)) {
