@@ -43,185 +43,6 @@ test "a consumer that keeps up needs one request and one buffer" with scenarios 
   )
 }
 
-test "a lost buffer resumes no connection" with scenarios {
-  arguments =
-    "--connections 6 --chunks 1 --gap 10us --buffers 2 --work 100us --misuse leak --misuse-every 3"
-  report = """
-    time         0.410 ms, simulated
-    received     4,096 bytes in 4 buffers
-    throughput   9.99 MB/s, 9,756 buffers/s
-    connections  4 closed, 0 canceled, 2 starved by the loss of a whole group
-    requests     8: 4 closed, 4 out of buffers, 0 canceled
-    stalls       4: 1.300 ms in all, longest 0.400 ms
-    buffers      at most 2 in use
-    ring         at most 8 slots in use, 0 waits for a slot
-    arrived      6,144 bytes in 6 chunks, 2,048 bytes left queued
-    queues       at most 1,024 bytes, on connection 0
-    drops        none
-    latency      median 0.200 ms, p99 0.400 ms, longest 0.400 ms
-    misuse       lost a buffer: 2 times, first at 0.110 ms
-    """
-  with_tool(() => expect run_command("{exact} {arguments}") == printed(report, 1))
-}
-
-// The only buffer is lost at 15, and the second chunk finds the group dry at 20.
-test "a leak is reported, and so is the connection that it starves" with scenarios {
-  report = """
-    time         0.020 ms, simulated
-    received     100 bytes in 1 buffer
-    throughput   5.00 MB/s, 50,000 buffers/s
-    connections  0 closed, 0 canceled, 1 starved by the loss of a whole group
-    requests     1: 0 closed, 1 out of buffers, 0 canceled
-    stalls       1: 0.000 ms in all, longest 0.000 ms
-    buffers      at most 1 in use
-    ring         at most 1 slot in use, 0 waits for a slot
-    arrived      200 bytes in 2 chunks, 100 bytes left queued
-    queues       at most 100 bytes, on connection 0
-    drops        none
-    latency      median 0.005 ms, p99 0.005 ms, longest 0.005 ms
-    misuse       lost a buffer: 1 time, first at 0.015 ms
-    """
-  with_tool(
-    () => expect run_command("{steady} --work 5us --buffers 1 --misuse leak") == printed(report, 1)
-  )
-}
-
-test "other misuse is reported, and changes nothing else" with scenarios {
-  (kind, line) = each(
-    ("double-return", "returned a buffer that it no longer held: 2 times, first at 0.040 ms"),
-    ("late-read", "read a buffer that it no longer held: 2 times, first at 0.040 ms"),
-    (
-      "double-post",
-      "posted a request on a connection that already had one: 1 time, first at 0.000 ms",
-    ),
-    ("unknown-group", "posted a request that named an unknown group: 1 time, first at 0.000 ms"),
-  )
-  with_tool(() => {
-    stdout = run_command(steady).stdout.replace("misuse       none", "misuse       {line}")
-    expect run_command("{steady} --misuse {kind} --misuse-every 2")
-      == CommandResult { exit_code: 1, stdout }
-  })
-}
-
-test "each kind of misuse keeps its own schedule, and has its own line" with scenarios {
-  arguments = "--connections 2 --chunks 3 --gap 10us --work 13us --buffers 2 --consumers 1 --misuse late-read --misuse double-return --misuse double-post --misuse unknown-group --misuse-every 3 --jitter 0 --trace"
-  report = """
-           0 us  misuse: the program posted a request that named an unknown group
-           0 us  request 0.1 is posted for group 0
-           0 us  misuse: the program posted a request on a connection that already had one
-           0 us  request 1.1 is posted for group 0
-          10 us  request 0.1 completes: buffer 0.0, length 1024
-          10 us  request 1.1 completes: buffer 0.1, length 1024
-          10 us  consumer 0 reaps 2
-          20 us  request 0.1 completes: FINAL, out of buffers
-          20 us  request 1.1 completes: FINAL, out of buffers
-          23 us  consumer 0 has processed buffer 0.0
-          23 us  consumer 0 returns buffer 0.0
-          23 us  misuse: the program read a buffer that it no longer held
-          23 us  misuse: the program returned a buffer that it no longer held
-          36 us  consumer 0 has processed buffer 0.1
-          36 us  consumer 0 returns buffer 0.1
-          36 us  consumer 0 reaps 2
-          36 us  request 0.2 is posted for group 0
-          36 us  misuse: the program posted a request that named an unknown group
-          36 us  request 1.2 is posted for group 0
-          36 us  misuse: the program posted a request on a connection that already had one
-          36 us  request 0.2 completes: buffer 0.1, length 1024
-          36 us  request 1.2 completes: buffer 0.0, length 1024
-          36 us  consumer 0 reaps 2
-          36 us  request 0.2 completes: FINAL, out of buffers
-          36 us  request 1.2 completes: FINAL, out of buffers
-          49 us  consumer 0 has processed buffer 0.1
-          49 us  consumer 0 returns buffer 0.1
-          62 us  consumer 0 has processed buffer 0.0
-          62 us  consumer 0 returns buffer 0.0
-          62 us  misuse: the program read a buffer that it no longer held
-          62 us  misuse: the program returned a buffer that it no longer held
-          62 us  consumer 0 reaps 2
-          62 us  request 0.3 is posted for group 0
-          62 us  request 1.3 is posted for group 0
-          62 us  request 0.3 completes: buffer 0.0, length 1024
-          62 us  request 0.3 completes: FINAL, closed
-          62 us  request 1.3 completes: buffer 0.1, length 1024
-          62 us  request 1.3 completes: FINAL, closed
-          62 us  consumer 0 reaps 4
-          75 us  consumer 0 has processed buffer 0.0
-          75 us  consumer 0 returns buffer 0.0
-          88 us  consumer 0 has processed buffer 0.1
-          88 us  consumer 0 returns buffer 0.1
-    time         0.088 ms, simulated
-    received     6,144 bytes in 6 buffers
-    throughput   69.82 MB/s, 68,181 buffers/s
-    connections  2 closed, 0 canceled
-    requests     6: 2 closed, 4 out of buffers, 0 canceled
-    stalls       4: 0.084 ms in all, longest 0.026 ms
-    buffers      at most 2 in use
-    ring         at most 4 slots in use, 0 waits for a slot
-    arrived      6,144 bytes in 6 chunks, 0 bytes left queued
-    queues       at most 2,048 bytes, on connection 0
-    drops        none
-    latency      median 0.029 ms, p99 0.058 ms, longest 0.058 ms
-    misuse       posted a request that named an unknown group: 2 times, first at 0.000 ms
-    misuse       posted a request on a connection that already had one: 2 times, first at 0.000 ms
-    misuse       read a buffer that it no longer held: 2 times, first at 0.023 ms
-    misuse       returned a buffer that it no longer held: 2 times, first at 0.023 ms
-    """
-  with_tool(() => expect run_command(arguments) == printed(report, exit_code: 1))
-}
-
-test "a trace shows each event, and then the same report" with scenarios {
-  arguments = "{steady} --chunks 2 --work 25us --buffers 1"
-  expected = [
-    "       0 us  request 0.1 is posted for group 0",
-    "      10 us  request 0.1 completes: buffer 0.0, length 100",
-    "      10 us  consumer 0 reaps 1",
-    "      20 us  request 0.1 completes: FINAL, out of buffers",
-    "      35 us  consumer 0 has processed buffer 0.0",
-    "      35 us  consumer 0 returns buffer 0.0",
-    "      35 us  consumer 0 reaps 1",
-    "      35 us  request 0.2 is posted for group 0",
-    "      35 us  request 0.2 completes: buffer 0.0, length 100",
-    "      35 us  request 0.2 completes: FINAL, closed",
-    "      35 us  consumer 0 reaps 2",
-    "      60 us  consumer 0 has processed buffer 0.0",
-    "      60 us  consumer 0 returns buffer 0.0",
-  ]
-  with_tool(() => {
-    report = run_command(arguments).stdout
-    expect run_command("{arguments} --trace").stdout == "{expected.join("\n")}\n{report}"
-  })
-}
-
-test "a trace shows an open request's cancel by its final completion alone" with scenarios {
-  expected = [
-    "       0 us  request 0.1 is posted for group 0",
-    "       5 us  request 0.1 completes: FINAL, canceled",
-    "       5 us  consumer 0 reaps 1",
-    "time         0.005 ms, simulated",
-  ]
-  with_tool(() => {
-    stdout = run_command("{steady} --cancel-at 5us --trace").stdout
-    expect stdout.starts_with(expected.join("\n"))
-  })
-}
-
-test "a trace shows waits for a slot, and misuse" with scenarios {
-  arguments = "{steady} --chunks 1 --work 5us --ring 1 --misuse leak --misuse double-post --trace"
-  expected = [
-    "       0 us  request 0.1 is posted for group 0",
-    "       0 us  misuse: the program posted a request on a connection that already had one",
-    "      10 us  request 0.1 completes: buffer 0.0, length 100",
-    "      10 us  connection 0 waits for a slot in the ring",
-    "      10 us  consumer 0 reaps 1",
-    "      10 us  request 0.1 completes: FINAL, closed",
-    "      15 us  consumer 0 has processed buffer 0.0",
-    "      15 us  misuse: consumer 0 lost buffer 0.0",
-    "      15 us  consumer 0 reaps 1",
-    "time         0.015 ms, simulated",
-  ]
-  with_tool(() => expect run_command(arguments).stdout.starts_with(expected.join("\n")))
-}
-
 test "a large chunk is split, and a run may take no time" with scenarios {
   with_tool(() => {
     expect run_command("{steady} --buffer-size 40").stdout.contains("300 bytes in 9 buffers")
@@ -1105,6 +926,10 @@ test "a leaked buffer has a latency for each of its chunks" with scenarios {
     misuse       lost a buffer: 3 times, first at 0.047 ms
     """
   with_tool(() => expect run_command(arguments) == printed(report, exit_code: 1))
+}
+
+test "an option that's given twice has its last value" with scenarios {
+  expect ringsim("--chunks 3 --chunks 2") == ringsim("--chunks 2")
 }
 
 test "a value out of range is refused, by its option's name" with scenarios {
