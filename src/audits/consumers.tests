@@ -1,10 +1,12 @@
-// Audits the program's side of a run: how long its consumers take, and when and in what order its
-// connections get their requests.
+// Audits the program's side of a run: how long its consumers take, when and in what order its
+// connections get their requests, and when it misuses the interface.
 import ../completion { Completion, Loan }
 import ../journal { Event }
+import ../misuse { Misuse }
 import ../options { Options }
 import ../timeline { Time }
 import ../traffic { Dice }
+import ./figures
 
 // The buffer that a consumer is working on.
 data Job { loan: Loan, length: Int, done_at: Time, is_processed: Bool = false }
@@ -141,4 +143,25 @@ fn Program.resume_first(edit self, group: Int) {
   connection = @groups[group].line.pop_front() else return
   @groups[group].resumed.push(connection)
   @owed.push_back(connection)
+}
+
+// Each misuse that was asked for is made at its first chance, and then at one in `misuse_every`.
+pub fn expect_misuse_on_schedule(options: Options, events: [(Time, Event)]) {
+  for kind in options.misuse {
+    chances = times_of(events, event => is_chance(kind, event))
+    expect times_of(events, event => figures.misuse_in(event) == kind)
+      == chances.chunks(options.misuse_every).map(times => times[0])
+  }
+}
+
+fn times_of(events: [(Time, Event)], is_wanted: fn(Event) -> Bool) -> List<Time> {
+  events.filter(((_, event)) => is_wanted(event)).map(((time, _)) => time)
+}
+
+fn is_chance(kind: Misuse, event: Event) -> Bool {
+  match kind {
+    :leak => event is :processed(_, _, _)
+    :double_return | :late_read => event is :returned(_, _)
+    :double_post | :unknown_group => event is :requested(_, _)
+  }
 }

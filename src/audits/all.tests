@@ -1,0 +1,46 @@
+// Puts a run through every audit in this folder. The audits work out the rules again on purpose, so
+// they mustn't call the code that they check.
+import sim { always }
+import ../journal { Event, Journal }
+import ../latencies { Latencies }
+import ../options { Options }
+import ../report { Report }
+import ../simulation
+import ../timeline { Time }
+import ./completions { Auditor }
+import ./consumers
+import ./deliveries
+import ./figures
+import ./queues
+
+pub fn audit(options: Options) -> Auditor {
+  var auditor = Auditor(options)
+  with Journal = edit auditor {
+    always(() => not Journal.has_posted_after_final, () => simulation.run(options))
+  }
+
+  queues.expect_on_time(options, auditor.events)
+  queues.expect_right_drops(options, auditor.events)
+  deliveries.expect_on_time(options, auditor.events)
+  consumers.expect_on_time(options, auditor.events)
+  consumers.expect_misuse_on_schedule(options, auditor.events)
+  expect_right_report(options, auditor.events)
+  auditor
+}
+
+pub fn report_of(events: [(Time, Event)]) -> Report {
+  var report = Report()
+  for (time, event) in events { report.add(time, event) }
+  report.finish()
+  report
+}
+
+fn expect_right_report(options: Options, events: [(Time, Event)]) {
+  report = report_of(events)
+  expect report.lines() == figures.report_lines(options, events)
+
+  // The report only shows three of the latencies, which could hide one that's missed or repeated.
+  var expected = Latencies()
+  for latency in figures.latencies(events) { expected.add(latency) }
+  expect report.latencies == expected
+}
