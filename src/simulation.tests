@@ -1,6 +1,7 @@
 // Whole runs, most of them with generated options, which the audits in audits/ judge.
 import sim { always }
 import ./audits/all { audit, report_of }
+import ./audits/cancel
 import ./audits/completions { Auditor }
 import ./audits/figures
 import ./audits/queues
@@ -36,7 +37,7 @@ test "whatever the misuse, a connection only starves if its whole group is lost"
   auditor.expect_settled()
   if at is none and not misuse.has(:leak) { auditor.expect_all_received() }
 
-  was_canceled = auditor.is_canceled_by(auditor.end_time())
+  was_canceled = cancel.has_come(chosen, auditor.end_time())
   for connection in 0..chosen.connections {
     lost_count = auditor.holders.keys().count(key => key.0 == connection % chosen.groups)
     expect auditor.finished.has(connection) or (not was_canceled and lost_count == chosen.buffers)

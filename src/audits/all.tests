@@ -19,10 +19,10 @@ pub fn audit(options: Options) -> Auditor {
     always(() => not Journal.has_posted_after_final, () => simulation.run(options))
   }
 
-  queues.expect_on_time(options, auditor.events)
+  queues.expect_right_arrivals(options, auditor.events)
   queues.expect_right_drops(options, auditor.events)
-  deliveries.expect_on_time(options, auditor.events)
-  consumers.expect_on_time(options, auditor.events)
+  deliveries.expect_right_posts(options, auditor.events)
+  consumers.expect_right_work_and_requests(options, auditor.events)
   consumers.expect_misuse_on_schedule(options, auditor.events)
   expect_right_report(options, auditor.events)
   auditor

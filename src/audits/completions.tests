@@ -4,6 +4,7 @@ import ../completion { Completion, Ending, RequestId }
 import ../journal { Event, Journal }
 import ../options { Options }
 import ../timeline { Time }
+import ./cancel
 import ./figures
 import ./queues
 
@@ -33,7 +34,9 @@ pub Auditor is Journal {
       expect previous <= time
 
       // Time only passes with a canceled request unanswered if there's no room for its completion.
-      if previous < time and @is_canceled_by(previous) and @first_unanswered() is not none {
+      if previous < time
+          and cancel.has_come(@options, previous)
+          and @first_unanswered() is not none {
         expect @ring.size == @options.ring
       }
     }
@@ -42,16 +45,16 @@ pub Auditor is Journal {
     @check_cancel(time, event)
     match event {
       :requested(request, group) => {
-        if @options.cancel_at is some(limit) { expect time <= limit.micros() }
+        if cancel.time(@options) is some(limit) { expect time <= limit }
         expect not @finished.has(request.connection)
         @groups[request] = group
       }
       :canceled(request) => {
-        expect @options.cancel_at is some(delay) and time == delay.micros()
+        expect cancel.time(@options) == time
         expect @groups.has(request) and not @endings.has(request)
       }
       :gave_up(connection) => {
-        expect @options.cancel_at is some(delay) and time == delay.micros()
+        expect cancel.time(@options) == time
         expect @groups.keys()
           .all(request => request.connection != connection or @endings.has(request))
         expect @finished.add(connection)
@@ -78,10 +81,6 @@ pub Auditor is Journal {
   }
 }
 
-pub fn Auditor.is_canceled_by(self, time: Time) -> Bool {
-  @options.cancel_at is some(delay) and delay.micros() <= time
-}
-
 pub fn Auditor.end_time(self) -> Time {
   (time, _) = @events.last() else panic("every run posts a request")
   time
@@ -95,7 +94,7 @@ fn Auditor.first_unanswered(self) -> RequestId? {
 // From the cancel time on, all that's posted or waits for a slot is each request's "canceled", in
 // order of connection. None comes before that time.
 fn Auditor.check_cancel(self, time: Time, event: Event) {
-  is_canceled = @is_canceled_by(time)
+  is_canceled = cancel.has_come(@options, time)
   if event is :posted(completion) {
     expect (completion.outcome is :final(:canceled)) == is_canceled
     if is_canceled { expect @first_unanswered() == completion.request }
@@ -103,7 +102,7 @@ fn Auditor.check_cancel(self, time: Time, event: Event) {
 
   if is_canceled and event is :joined_slot_line(connection) {
     expect @first_unanswered()?.connection == connection
-    expect @events.count(((at, other)) => other == event and @is_canceled_by(at)) == 1
+    expect @events.count(((at, other)) => other == event and cancel.has_come(@options, at)) == 1
   }
 }
 

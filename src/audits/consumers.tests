@@ -6,6 +6,7 @@ import ../misuse { Misuse }
 import ../options { Options }
 import ../timeline { Time }
 import ../traffic { Dice }
+import ./cancel
 import ./figures
 
 // The buffer that a consumer is working on.
@@ -32,7 +33,9 @@ type Program {
   owed: Deque<Int> = Deque(),
 }
 
-pub fn expect_on_time(options: Options, events: [(Time, Event)]) {
+// Consumers reap at once, and spend just each buffer's own time on it. Connections get requests
+// just when they're owed one, and in that order.
+pub fn expect_right_work_and_requests(options: Options, events: [(Time, Event)]) {
   var program = Program {
     options,
     consumers: List.filled_by(options.consumers, n => Consumer {
@@ -52,22 +55,18 @@ pub fn expect_on_time(options: Options, events: [(Time, Event)]) {
   program.expect_nothing_due()
 }
 
-fn Program.is_canceled(self) -> Bool {
-  @options.cancel_at is some(delay) and delay.micros() <= @time
-}
-
 // This has to hold whenever time passes.
 fn Program.expect_nothing_due(self) {
   expect @owed.is_empty()
   expect @slots_in_use == 0 or @consumers.all(consumer => consumer.job is not none)
 
   // Nobody stays in line while there's a free buffer that no resumed connection is counting on.
-  if not @is_canceled() {
+  if not cancel.has_come(@options, @time) {
     expect @groups.all(group => group.line.is_empty() or group.free_count <= group.resumed.size)
   }
 
   // Whatever the rule for the line, nobody should stand in it while a buffer and a slot go unused.
-  if not @is_canceled() and @slots_in_use < @options.ring {
+  if not cancel.has_come(@options, @time) and @slots_in_use < @options.ring {
     expect @groups.all(group => group.line.is_empty() or group.free_count == 0)
   }
 }
@@ -139,7 +138,10 @@ fn Program.read_on(edit self, consumer: Int) {
 }
 
 fn Program.resume_first(edit self, group: Int) {
-  if @is_canceled() or @groups[group].free_count <= @groups[group].resumed.size { return }
+  if cancel.has_come(@options, @time) or @groups[group].free_count <= @groups[group].resumed.size {
+    return
+  }
+
   connection = @groups[group].line.pop_front() else return
   @groups[group].resumed.push(connection)
   @owed.push_back(connection)

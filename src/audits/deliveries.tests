@@ -42,7 +42,9 @@ type Network {
   waiting: List<Int> = [],     // They've been counted as waiting for a slot, in this order.
 }
 
-pub fn expect_on_time(options: Options, events: [(Time, Event)]) {
+// Each completion has its connection's next bytes, and is posted in its turn, as soon as it can be.
+// Each wait for a slot is counted once.
+pub fn expect_right_posts(options: Options, events: [(Time, Event)]) {
   unposted = List.filled_by(options.connections, connection => {
     pieces_of(options, queues.chunks_not_dropped(options, events, connection))
   })

@@ -5,6 +5,7 @@ import ../journal { Event }
 import ../misuse { Misuse }
 import ../options { Options }
 import ../timeline { Time }
+import ./cancel
 import ./queues
 
 pub fn report_lines(options: Options, events: [(Time, Event)]) -> List<Text> {
@@ -13,7 +14,8 @@ pub fn report_lines(options: Options, events: [(Time, Event)]) -> List<Text> {
   lengths = posted.filter_map(it => if it.outcome is :data(_, _, length) { length } else { none })
   closed = count_ended(posted, :closed)
   unclosed_count = options.connections - closed
-  cancel = cancel_time(options, end)
+  was_canceled = cancel.has_come(options, end)  // A cancel after the end of the run is no cancel.
+  stalls_end = min(end, cancel.time(options) else end)
   waits = events.count(((_, event)) => event is :joined_slot_line(_))
   arrived = events.filter_map(((time, event)) => queues.arrival_in(time, event)?.length)
   left = List
@@ -27,9 +29,9 @@ pub fn report_lines(options: Options, events: [(Time, Event)]) -> List<Text> {
     "time         {in_ms(end)}, simulated",
     "received     {with_noun(lengths.sum(), "byte")} in {with_noun(lengths.size, "buffer")}",
     "throughput   {throughput(lengths, Int(end))}",
-    "connections  {closed.with_commas()} closed, {unclosed(unclosed_count, cancel)}",
+    "connections  {closed.with_commas()} closed, {unclosed(unclosed_count, was_canceled)}",
     "requests     {requests(posted)}",
-    "stalls       {stalls(stall_lengths(events, cancel else end))}",
+    "stalls       {stalls(stall_lengths(events, stalls_end))}",
     "buffers      at most {peak(events, buffers_taken).with_commas()} in use",
     "ring         at most {with_noun(peak(events, slots_taken), "slot")} in use, "
       + "{with_noun(waits, "wait")} for a slot",
@@ -41,12 +43,6 @@ pub fn report_lines(options: Options, events: [(Time, Event)]) -> List<Text> {
   lines + misuse_lines(events)
 }
 
-// A cancel after the end of the run is no cancel.
-fn cancel_time(options: Options, run_end: Time) -> Time? {
-  time: Time = (try options.cancel_at).micros()
-  if time <= run_end { time } else { none }
-}
-
 fn throughput(lengths: [Int], micros: Int) -> Text {
   if micros == 0 { return "not measured, since no time passed" }
   megabytes = F64(lengths.sum()) / F64(micros)
@@ -54,8 +50,8 @@ fn throughput(lengths: [Int], micros: Int) -> Text {
 }
 
 // A connection that didn't close was canceled, if there was a cancel, and otherwise it starved.
-fn unclosed(count: Int, cancel: Time?) -> Text {
-  if cancel is not none or count == 0 { return "{count.with_commas()} canceled" }
+fn unclosed(count: Int, was_canceled: Bool) -> Text {
+  if was_canceled or count == 0 { return "{count.with_commas()} canceled" }
   "0 canceled, {count.with_commas()} starved by the loss of a whole group"
 }
 

@@ -5,6 +5,7 @@ import ../journal { Event }
 import ../options { Options }
 import ../timeline { Time }
 import ../traffic { Dice }
+import ./cancel
 
 pub data Sent { arrival: Time, connection: Int, length: Int }
 
@@ -28,13 +29,14 @@ pub fn arrival_in(time: Time, event: Event) -> Sent? {
 }
 
 // Just the chunks that are due before the cancel and by the run's end arrive, in order.
-pub fn expect_on_time(options: Options, events: [(Time, Event)]) {
+pub fn expect_right_arrivals(options: Options, events: [(Time, Event)]) {
   (end, last) = events.last() else panic("every run posts a request")
   expect arrival_in(end, last) is none
 
-  stop = min(end + 1, options.cancel_at.map(delay => Time(delay.micros())) else end + 1)
   sent = List.filled_by(options.connections, connection => chunks_sent(options, connection))
-  due = sent.flat_map(chunks => chunks.filter(chunk => chunk.arrival < stop))
+  due = sent
+    .flat_map(chunks => chunks)
+    .filter(chunk => chunk.arrival <= end and not cancel.has_come(options, chunk.arrival))
   expect events.filter_map(((time, event)) => arrival_in(time, event))
     == due.sorted_by(chunk => chunk.arrival)
 
