@@ -1,4 +1,5 @@
 // The options that tests generate for whole runs.
+import ./misuse { Misuse }
 import ./options { Jitter, Options }
 
 // Small enough that groups run dry, rings fill and events tie.
@@ -49,5 +50,17 @@ pub fn Draw.unlimited(self) -> Options {
     work: @work * 1us,
     jitter: @jitter,
     seed: @seed,
+  }
+}
+
+// What goes wrong in a run: any misuse, and perhaps a cancel.
+pub data Trouble { misuse: List<Misuse>, misuse_every: Few, cancel_step: Some? }
+
+pub fn Trouble.added_to(self, options: Options) -> Options {
+  Options {
+    ..options,
+    misuse: @misuse,
+    misuse_every: @misuse_every,
+    cancel_at: @cancel_step.map(step => step * 3us),
   }
 }

@@ -3,8 +3,7 @@
 // come from tickets, or were worked out by hand.
 import server/scenarios { CommandResult, run_command }
 import ./audits/figures
-import ./draws { Draw, Few, Some }
-import ./misuse { Misuse }
+import ./draws { Draw, Trouble }
 
 with scenarios
 
@@ -117,11 +116,9 @@ fn command_line(chosen: Options) -> Text {
 
 test "any command prints its run's figures, and exits with 1 just if there was misuse" (
   draw: Draw,
-  misuse: List<Misuse>,
-  misuse_every: Few,
-  at: Some?,
+  trouble: Trouble,
 ) {
-  chosen = Options { ..draw.options(), misuse, misuse_every, cancel_at: at.map(n => n * 3us) }
+  chosen = trouble.added_to(draw.options())
   var recorder = Recorder {}
   with Journal = edit recorder { simulation.run(chosen) }
 

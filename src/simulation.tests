@@ -6,7 +6,7 @@ import ./audits/completions { Auditor }
 import ./audits/figures
 import ./audits/queues
 import ./completion { Loan }
-import ./draws { Crowd, Draw, Few, Some }
+import ./draws { Crowd, Draw, Few, Some, Trouble }
 import ./journal { Event, Journal }
 import ./misuse { Misuse }
 import ./timeline { Time }
@@ -28,14 +28,12 @@ test "a cancel at any time stops every connection, and loses nothing that was po
 
 test "whatever the misuse, a connection only starves if its whole group is lost" (
   draw: Draw,
-  misuse: List<Misuse>,
-  misuse_every: Few,
-  at: Some?,
+  trouble: Trouble,
 ) {
-  chosen = Options { ..draw.options(), misuse, misuse_every, cancel_at: at.map(n => n * 3us) }
+  chosen = trouble.added_to(draw.options())
   auditor = audit(chosen)
   auditor.expect_settled()
-  if at is none and not misuse.has(:leak) { auditor.expect_all_received() }
+  if chosen.cancel_at is none and not chosen.misuse.has(:leak) { auditor.expect_all_received() }
 
   was_canceled = cancel.has_come(chosen, auditor.end_time())
   for connection in 0..chosen.connections {
@@ -44,15 +42,10 @@ test "whatever the misuse, a connection only starves if its whole group is lost"
   }
 }
 
-test "misuse that's refused changes nothing else" (
-  draw: Draw,
-  misuse: List<Misuse>,
-  misuse_every: Few,
-  at: Some?,
-) {
-  chosen = Options { ..draw.options(), misuse, misuse_every, cancel_at: at.map(n => n * 3us) }
+test "misuse that's refused changes nothing else" (draw: Draw, trouble: Trouble) {
+  chosen = trouble.added_to(draw.options())
   expect audit(chosen).events.filter(((_, event)) => event is not :refused(_))
-    == audit(Options { ..chosen, misuse: misuse.filter(kind => kind is :leak) }).events
+    == audit(Options { ..chosen, misuse: chosen.misuse.filter(kind => kind is :leak) }).events
 }
 
 test "a cancel changes nothing before its time, and stops all unless it's after the end" (
@@ -77,12 +70,10 @@ test "a cancel changes nothing before its time, and stops all unless it's after 
 
 test "a limit at the unlimited run's peak changes nothing, and any lower one drops something" (
   draw: Draw,
-  misuse: List<Misuse>,
-  misuse_every: Few,
-  at: Some?,
+  trouble: Trouble,
   share: Some,
 ) {
-  chosen = Options { ..draw.unlimited(), misuse, misuse_every, cancel_at: at.map(n => n * 3us) }
+  chosen = trouble.added_to(draw.unlimited())
   events = audit(chosen).events
   peak = figures.queue_peaks(chosen, events).max() else panic("every run has a connection")
   limit = max(1, each(peak, peak - 1, peak * share / 8))
@@ -96,11 +87,9 @@ test "a limit at the unlimited run's peak changes nothing, and any lower one dro
 
 test "coalescing changes nothing until a queue holds parts of two chunks" (
   draw: Draw,
-  misuse: List<Misuse>,
-  misuse_every: Few,
-  at: Some?,
+  trouble: Trouble,
 ) {
-  chosen = Options { ..draw.options(), misuse, misuse_every, cancel_at: at.map(n => n * 3us) }
+  chosen = trouble.added_to(draw.options())
   events = audit(chosen).events
   other = audit(Options { ..chosen, coalesce: not chosen.coalesce }).events
   if queues.first_backlog(chosen, events) is some(index) {
