@@ -1,52 +1,28 @@
 // Adds up a run's events, and words the result.
-import ./completion { ByteCount, Completion, Ending, Loan }
+import ./completion { Completion, Ending }
 import ./journal { Event }
-import ./latencies { Latencies, Summary }
 import ./misuse { Misuse }
 import ./timeline { Time }
-
-// A level that rises and falls, and the highest that it has been.
-data Gauge { level: i128 = 0, peak: i128 = 0 }
-
-fn Gauge.add(edit self, change: Int) {
-  @level += change
-  @peak = max(@peak, @level)
-}
-
-data Tally { bytes: ByteCount = 0, chunks: Int = 0 }
-
-fn Tally.add(edit self, length: Int) {
-  @bytes += length
-  @chunks += 1
-}
+import ./totals/counters { Gauge, Tally }
+import ./totals/latencies { Latencies, Summary }
+import ./totals/queues { QueueTotals }
+import ./totals/stalls { StallTotals }
 
 data Incidents { count: Int = 0, first_time: Time }
 
 pub type Report {
   end_time: Time = 0,
-  bytes: Int = 0,
-  buffers_processed: Int = 0,
+  received: Tally = Tally {},  // It counts buffers, once they're processed.
   request_count: Int = 0,
   endings: Map<Ending, Int> = Map(),
   given_up_count: Int = 0,
-  slots_in_use: Gauge = Gauge {},
+  stalls: StallTotals = StallTotals(),
   buffers_in_use: Gauge = Gauge {},
+  slots_in_use: Gauge = Gauge {},
   slot_waits: Int = 0,
-  misuse: Map<Misuse, Incidents> = Map(),
-  starved_count: Int = 0,
-  arrived: Tally = Tally {},
-  dropped: Tally = Tally {},
-  drop_counts: List<Int> = [],                   // In chunks, by connection.
-  queues: List<Gauge> = [],                      // In bytes, by connection.
-  arrival_times: Map<Loan, List<Time>> = Map(),  // Of the chunks in each unprocessed buffer.
+  queues: QueueTotals = QueueTotals(),
   pub readonly latencies: Latencies = Latencies(),
-
-  // A stall lasts from when data finds its group dry until it gets a buffer, or is canceled. It may
-  // span several requests, since others can reach a returned buffer first.
-  stall_count: Int = 0,
-  stalled_since: Map<Int, Time> = Map(),
-  total_stall: Time = 0,
-  longest_stall: Time = 0,
+  misuse: Map<Misuse, Incidents> = Map(),
 }
 
 pub fn Report.new() -> Report { Report {} }
@@ -55,122 +31,90 @@ pub fn Report.add(edit self, time: Time, event: Event) {
   @end_time = time
   match event {
     :requested(_, _) => @request_count += 1
-    :canceled(request) => @end_stall(request.connection)
+    :canceled(request) => @stalls.end(request.connection, time)
     :gave_up(connection) => {
       @given_up_count += 1
-      @end_stall(connection)
+      @stalls.end(connection, time)
     }
-    :queued(connection, length) => {
-      @arrived.add(length)
-      @change_queue(connection, length)
-    }
-    :dropped(connection, length) => {
-      @arrived.add(length)
-      @dropped.add(length)
-      @drop_counts.grow_to(connection + 1, 0)
-      @drop_counts[connection] += 1
-    }
-    :posted(completion) => @add_posted(completion)
-    :dequeued(loan, arrival) => @arrival_times.get_or_insert(loan, []).push(arrival)
+    :queued(connection, length) => @queues.add_queued(connection, length)
+    :dropped(connection, length) => @queues.add_dropped(connection, length)
+    :posted(completion) => @add_posted(time, completion)
+    :dequeued(loan, arrival) => @latencies.begin(loan, arrival)
     :joined_slot_line(_) => @slot_waits += 1
     :reaped(_, batch) => @slots_in_use.add(-batch.size)
     :processed(_, loan, length) => {
-      arrivals = @arrival_times.swap_remove(loan) else panic("a buffer's bytes came from a queue")
-      for arrival in arrivals { @latencies.add(time - arrival) }
-      @bytes += length
-      @buffers_processed += 1
+      @latencies.end(loan, time)
+      @received.add(length)
     }
     :returned(_, _) => @buffers_in_use.add(-1)
-    :lost(_, _) => @add_misuse(:leak)  // Its buffer stays in use.
-    :refused(kind) => @add_misuse(kind)
+    :lost(_, _) => @add_misuse(time, :leak)  // Its buffer stays in use.
+    :refused(kind) => @add_misuse(time, kind)
   }
 }
 
-// Call this when the run is over. A connection that's still stalled then has starved.
-pub fn Report.finish(edit self) {
-  for connection in @stalled_since.keys() {
-    @starved_count += 1
-    @end_stall(connection)
-  }
-}
-
-pub fn Report.has_misuse(self) -> Bool { not @misuse.is_empty() }
-
-fn Report.add_misuse(edit self, kind: Misuse) {
-  @misuse.get_or_insert(kind, Incidents { first_time: @end_time }).count += 1
-}
-
-fn Report.add_posted(edit self, completion: Completion) {
+fn Report.add_posted(edit self, time: Time, completion: Completion) {
   connection = completion.request.connection
   @slots_in_use.add(1)
   match completion.outcome {
     :data(_, _, length) => {
       @buffers_in_use.add(1)
-      @change_queue(connection, -length)
+      @queues.add_posted(connection, length)
     }
     :final(ending) => @endings.increment(ending)
   }
 
   if completion.outcome is :final(:out_of_buffers) {
-    @begin_stall(connection)
+    @stalls.begin(connection, time)
   } else {
-    @end_stall(connection)
+    @stalls.end(connection, time)
   }
 }
 
-fn Report.change_queue(edit self, connection: Int, bytes: Int) {
-  @queues.grow_to(connection + 1, Gauge {})
-  @queues[connection].add(bytes)
+fn Report.add_misuse(edit self, time: Time, kind: Misuse) {
+  @misuse.get_or_insert(kind, Incidents { first_time: time }).count += 1
 }
 
-fn Report.begin_stall(edit self, connection: Int) {
-  if @stalled_since.has(connection) { return }
-  @stalled_since[connection] = @end_time
-  @stall_count += 1
-}
+// Call this when the run is over.
+pub fn Report.finish(edit self) { @stalls.finish(@end_time) }
 
-fn Report.end_stall(edit self, connection: Int) {
-  since = @stalled_since.swap_remove(connection) else return
-  @total_stall += @end_time - since
-  @longest_stall = max(@longest_stall, @end_time - since)
-}
+pub fn Report.has_misuse(self) -> Bool { not @misuse.is_empty() }
+
+fn Report.ended(self, ending: Ending) -> Int { @endings.get(ending) else 0 }
 
 pub fn Report.lines(self) -> List<Text> {
   var rows: List<(Text, Text)> = [
     ("time", "{milliseconds(@end_time)}, simulated"),
-    ("received", "{counted(@bytes, "byte")} in {counted(@buffers_processed, "buffer")}"),
-    ("throughput", @throughput()),
+    ("received", bytes_in(@received, "buffer")),
+    ("throughput", throughput(@received, @end_time)),
     ("connections", @connections()),
     ("requests", @requests()),
-    ("stalls", @stalls()),
+    ("stalls", stall_times(@stalls)),
     ("buffers", "at most {@buffers_in_use.peak.text().with_commas()} in use"),
     ("ring", @ring()),
-    ("arrived", @arrivals()),
-    ("queues", @fullest_queue()),
-    ("drops", @drops()),
-    ("latency", @latency()),
+    ("arrived", arrived(@queues)),
+    ("queues", fullest_queue(@queues)),
+    ("drops", drops(@queues)),
+    ("latency", latency(@latencies)),
   ]
   if not @has_misuse() { rows.push(("misuse", "none")) }
-  for kind, incidents in @misuse { rows.push(("misuse", incidents.text(kind))) }
+  for kind, incidents in @misuse { rows.push(("misuse", misuse_count(kind, incidents))) }
   rows.map(((label, value)) => "{label.pad_end(13)}{value}")
 }
 
-fn Report.throughput(self) -> Text {
-  if @end_time == 0 { return "not measured, since no time passed" }
+fn throughput(received: Tally, time: Time) -> Text {
+  if time == 0 { return "not measured, since no time passed" }
 
   // A byte per microsecond is a megabyte per second.
-  megabytes = F64(@bytes) / F64(@end_time)
-  buffers = Int(i128(@buffers_processed) * 1_000_000 / @end_time)
+  megabytes = F64(received.bytes) / F64(time)
+  buffers = i128(received.count) * 1_000_000 / time
   "{megabytes.to_fixed(2)} MB/s, {counted(buffers, "buffer")}/s"
 }
-
-fn Report.ended(self, ending: Ending) -> Int { @endings.get(ending) else 0 }
 
 fn Report.connections(self) -> Text {
   canceled = @ended(:canceled) + @given_up_count
   text = "{@ended(:closed).with_commas()} closed, {canceled.with_commas()} canceled"
-  if @starved_count == 0 { return text }
-  "{text}, {@starved_count.with_commas()} starved by the loss of a whole group"
+  if @stalls.starved_count == 0 { return text }
+  "{text}, {@stalls.starved_count.with_commas()} starved by the loss of a whole group"
 }
 
 fn Report.requests(self) -> Text {
@@ -178,38 +122,42 @@ fn Report.requests(self) -> Text {
   "{@request_count.with_commas()}: {parts.join(", ")}"
 }
 
-fn Report.stalls(self) -> Text {
-  if @stall_count == 0 { return "none" }
-  "{@stall_count.with_commas()}: {milliseconds(@total_stall)} in all, longest {milliseconds(@longest_stall)}"
+fn stall_times(totals: StallTotals) -> Text {
+  if totals.count == 0 { return "none" }
+  "{totals.count.with_commas()}: {milliseconds(totals.total)} in all, "
+    + "longest {milliseconds(totals.longest)}"
 }
 
 fn Report.ring(self) -> Text {
   "at most {counted(@slots_in_use.peak, "slot")} in use, {counted(@slot_waits, "wait")} for a slot"
 }
 
-fn Report.arrivals(self) -> Text {
-  "{@arrived.text()}, {counted(@queues.sum(queue => queue.level), "byte")} left queued"
+fn arrived(totals: QueueTotals) -> Text {
+  "{bytes_in(totals.arrived, "chunk")}, {counted(totals.left_queued(), "byte")} left queued"
 }
 
-fn Report.fullest_queue(self) -> Text {
-  connection = @queues.find_max_by(queue => queue.peak) else return "none"
-  "at most {counted(@queues[connection].peak, "byte")}, on connection {connection}"
+fn fullest_queue(totals: QueueTotals) -> Text {
+  (bytes, connection) = totals.fullest() else return "none"
+  "at most {counted(bytes, "byte")}, on connection {connection}"
 }
 
-fn Report.drops(self) -> Text {
-  connection = @drop_counts.find_max_by(count => count) else return "none"
-  "{@dropped.text()}, worst {@drop_counts[connection].with_commas()} on connection {connection}"
+fn drops(totals: QueueTotals) -> Text {
+  (chunks, connection) = totals.worst_drops() else return "none"
+  "{bytes_in(totals.dropped, "chunk")}, worst {chunks.with_commas()} on connection {connection}"
 }
 
-fn Report.latency(self) -> Text {
-  Summary { median, p99, longest } = @latencies.summary() else return "none"
+fn latency(all: Latencies) -> Text {
+  Summary { median, p99, longest } = all.summary() else return "none"
   "median {milliseconds(median)}, p99 {milliseconds(p99)}, longest {milliseconds(longest)}"
 }
 
-fn Tally.text(self) -> Text { "{counted(@bytes, "byte")} in {counted(@chunks, "chunk")}" }
+fn misuse_count(kind: Misuse, incidents: Incidents) -> Text {
+  "{kind.description}: {counted(incidents.count, "time")}, "
+    + "first at {milliseconds(incidents.first_time)}"
+}
 
-fn Incidents.text(self, kind: Misuse) -> Text {
-  "{kind.description}: {counted(@count, "time")}, first at {milliseconds(@first_time)}"
+fn bytes_in(tally: Tally, noun: Str) -> Text {
+  "{counted(tally.bytes, "byte")} in {counted(tally.count, noun)}"
 }
 
 fn counted(count: i128, noun: Str) -> Text {

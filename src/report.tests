@@ -17,8 +17,8 @@ test "a stall goes on through a request that finds the group dry again" {
   )
   report.add(500, :joined_slot_line(1))
   report.finish()
-  expect report.stalls() == "1: 0.060 ms in all, longest 0.060 ms"
-  expect report.starved_count == 0
+  expect stall_times(report.stalls) == "1: 0.060 ms in all, longest 0.060 ms"
+  expect report.stalls.starved_count == 0
 }
 
 test "a starved connection's stall lasts until the run ends" {
@@ -26,6 +26,6 @@ test "a starved connection's stall lasts until the run ends" {
   report.add_request(10, 1, :final(:out_of_buffers))
   report.add(2500, :joined_slot_line(1))
   report.finish()
-  expect report.stalls() == "1: 2.490 ms in all, longest 2.490 ms"
-  expect report.starved_count == 1
+  expect stall_times(report.stalls) == "1: 2.490 ms in all, longest 2.490 ms"
+  expect report.stalls.starved_count == 1
 }

@@ -2,7 +2,7 @@
 // they mustn't call the code that they check.
 import sim { always }
 import ../journal { Event, Journal }
-import ../latencies { Latencies }
+import ../totals/latencies { Latencies }
 import ../options { Options }
 import ../report { Report }
 import ../simulation

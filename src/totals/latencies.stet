@@ -1,11 +1,29 @@
-// Exact percentiles. A run may have millions of latencies, so equal ones are counted together.
-import ./timeline { Time }
+// How long each chunk took, from its arrival until its buffer was processed, in exact percentiles.
+import ../completion { Loan }
+import ../timeline { Time }
 
-pub type Latencies { counts: Map<Time, Int> = Map() }
+pub type Latencies {
+  // A run may have millions of latencies, so equal ones are counted together.
+  counts: Map<Time, Int> = Map(),
+
+  // When the chunks in each unprocessed buffer arrived.
+  arrival_times: Map<Loan, List<Time>> = Map(),
+}
 
 pub data Summary { median: Time, p99: Time, longest: Time }
 
 pub fn Latencies.new() -> Latencies { Latencies {} }
+
+// Call this for each chunk that the buffer holds any bytes of.
+pub fn Latencies.begin(edit self, loan: Loan, arrival: Time) {
+  @arrival_times.get_or_insert(loan, []).push(arrival)
+}
+
+// The buffer has been processed, which gives each of its chunks a latency.
+pub fn Latencies.end(edit self, loan: Loan, time: Time) {
+  arrivals = @arrival_times.swap_remove(loan) else panic("a buffer's bytes came from a queue")
+  for arrival in arrivals { @add(time - arrival) }
+}
 
 pub fn Latencies.add(edit self, latency: Time) { @counts.increment(latency) }
 
