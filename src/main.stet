@@ -6,9 +6,10 @@ import cli
 import ./driver { Nic }
 import ./journal { Event, Journal }
 import ./options { Options }
-import ./report { Report }
+import ./report
 import ./simulation
 import ./timeline { Time }
+import ./totals { Totals }
 import ./tracing
 
 // Only a reap takes completions from the ring or marks buffers as taken, and only a lease's holder
@@ -17,21 +18,21 @@ claim never uses Nic.advance_head except [driver.reap]
 claim never uses Nic.mark_taken except [driver.reap]
 claim never uses Nic.mark_lost except [driver.Lease.report_lost]
 
-shared type Observer { report: Report, prints_trace: Bool }
+shared type Observer { totals: Totals, prints_trace: Bool }
 
 Observer is Journal {
   fn add(edit self, time: Time, event: Event) {
     if @prints_trace and tracing.line(time, event) is some(line) { Console.print(line) }
-    @report.add(time, event)
+    @totals.add(time, event)
   }
 }
 
 fn main() -> u8 {
   chosen = cli.read<Options>("ringsim") catch e { return cli.report(e) }
-  var observer = Observer { report: Report(), prints_trace: chosen.trace }
+  var observer = Observer { totals: Totals(), prints_trace: chosen.trace }
   with Journal = edit observer { simulation.run(chosen) }
-  observer.report.finish()
+  observer.totals.finish()
 
-  for line in observer.report.lines() { Console.print(line) }
-  if observer.report.has_misuse() { 1 } else { 0 }
+  for line in report.lines(observer.totals) { Console.print(line) }
+  if observer.totals.has_misuse() { 1 } else { 0 }
 }

@@ -1,6 +1,6 @@
 // Whole runs, most of them with generated options, which the audits in audits/ judge.
 import sim { always }
-import ./audits/all { audit, report_of }
+import ./audits/all { audit, totals_of }
 import ./audits/cancel
 import ./audits/completions { Auditor }
 import ./audits/figures
@@ -152,7 +152,7 @@ test "a design that's slower for no chunk never reports a higher latency" (
     with Journal = edit auditor { run(design) }
     (
       chunk_times(design, auditor.events),
-      report_of(auditor.events).latencies.summary() else panic("it has data"),
+      totals_of(auditor.events).latencies.summary() else panic("it has data"),
     )
   })
 

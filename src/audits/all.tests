@@ -1,12 +1,13 @@
-// Puts a run through every audit in this folder. The audits work out the rules again on purpose, so
-// they mustn't call the code that they check.
+// Puts a run through every audit in this folder. The audits repeat the rules on purpose. Keep them
+// apart from the code that they check, or one slip would change both.
 import sim { always }
 import ../journal { Event, Journal }
-import ../totals/latencies { Latencies }
 import ../options { Options }
-import ../report { Report }
+import ../report
 import ../simulation
 import ../timeline { Time }
+import ../totals { Totals }
+import ../totals/latencies { Latencies }
 import ./completions { Auditor }
 import ./consumers
 import ./deliveries
@@ -28,19 +29,19 @@ pub fn audit(options: Options) -> Auditor {
   auditor
 }
 
-pub fn report_of(events: [(Time, Event)]) -> Report {
-  var report = Report()
-  for (time, event) in events { report.add(time, event) }
-  report.finish()
-  report
+pub fn totals_of(events: [(Time, Event)]) -> Totals {
+  var totals = Totals()
+  for (time, event) in events { totals.add(time, event) }
+  totals.finish()
+  totals
 }
 
 fn expect_right_report(options: Options, events: [(Time, Event)]) {
-  report = report_of(events)
-  expect report.lines() == figures.report_lines(options, events)
+  totals = totals_of(events)
+  expect report.lines(totals) == figures.report_lines(options, events)
 
   // The report only shows three of the latencies, which could hide one that's missed or repeated.
   var expected = Latencies()
   for latency in figures.latencies(events) { expected.add(latency) }
-  expect report.latencies == expected
+  expect totals.latencies == expected
 }

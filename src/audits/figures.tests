@@ -1,5 +1,5 @@
 // Works out the report that a run should have. It looks over the whole run for each figure, and
-// shares no code with the Report, which keeps running totals.
+// shares no code with the program, which keeps running totals.
 import ../completion { Completion, Ending, Loan }
 import ../journal { Event }
 import ../misuse { Misuse }
