@@ -8,7 +8,7 @@ import ./queue { Queue }
 import ./timeline { Actor, Time, Timeline }
 import ./traffic { Chunk, Chunks }
 
-pub shared port Network = Arrivals { admit_next, front, unbroken_size, remove }
+pub shared port Arrivals = ArrivalsState { admit_next, front, unbroken_size, remove }
 
 // A connection's next chunk.
 data Upcoming { chunk: Chunk, connection: Int }
@@ -17,7 +17,7 @@ fn is_sooner(a: Upcoming, b: Upcoming) -> Bool {
   (a.chunk.arrival, a.connection) < (b.chunk.arrival, b.connection)
 }
 
-pub type Arrivals {
+pub type ArrivalsState {
   cancel_at: Duration?,
   upcoming: Heap<Upcoming> = Heap(),
 
@@ -26,8 +26,8 @@ pub type Arrivals {
   queues: List<Queue>,
 }
 
-pub fn Arrivals.new(options: Options) -> Arrivals {
-  var arrivals = Arrivals {
+pub fn ArrivalsState.new(options: Options) -> ArrivalsState {
+  var arrivals = ArrivalsState {
     cancel_at: options.cancel_at,
     senders: List.filled_by(options.connections, connection => Chunks(options, connection)),
     queues: List.filled(options.connections, Queue(options.queue)),
@@ -38,14 +38,14 @@ pub fn Arrivals.new(options: Options) -> Arrivals {
 }
 
 // A chunk that's due at or after the cancel never arrives.
-fn Arrivals.send_next(edit self, connection: Int) {
+fn ArrivalsState.send_next(edit self, connection: Int) {
   chunk = @senders[connection].next() else return
   if @cancel_at is some(delay) and chunk.arrival >= delay.micros() { return }
   @upcoming.push(Upcoming { chunk, connection }, is_sooner)
 }
 
 // Brings in the earliest chunk that's due by `now`, and returns its event and the time of that.
-fn Arrivals.admit_next(edit self, now: Time) -> (Time, Event)? {
+fn ArrivalsState.admit_next(edit self, now: Time) -> (Time, Event)? {
   Upcoming { chunk, connection } = try @upcoming.peek()
   if chunk.arrival > now { return none }
   @upcoming.pop(is_sooner)
@@ -56,13 +56,15 @@ fn Arrivals.admit_next(edit self, now: Time) -> (Time, Event)? {
   (chunk.arrival, if is_kept { :queued(connection, length) } else { :dropped(connection, length) })
 }
 
-fn Arrivals.front(self, connection: Int) -> ByteCount { @queues[connection].front() }
+fn ArrivalsState.front(self, connection: Int) -> ByteCount { @queues[connection].front() }
 
-fn Arrivals.unbroken_size(self, connection: Int) -> ByteCount {
+fn ArrivalsState.unbroken_size(self, connection: Int) -> ByteCount {
   @queues[connection].unbroken_size()
 }
 
-fn Arrivals.remove(edit self, connection: Int, length: Int) { @queues[connection].remove(length) }
+fn ArrivalsState.remove(edit self, connection: Int, length: Int) {
+  @queues[connection].remove(length)
+}
 
 // Sleeps, and then brings in the chunks that have come due, before anything else can happen.
 // `simulation.run` claims that this and the next function are the only ways to sleep.
@@ -82,5 +84,5 @@ pub fn sleep_unless_run_ends(actor: Actor, time: Time) -> Bool {
 
 fn catch_up() {
   now = Timeline.now()
-  while Network.admit_next(now) is some((time, event)) { Journal.add(time, event) }
+  while Arrivals.admit_next(now) is some((time, event)) { Journal.add(time, event) }
 }

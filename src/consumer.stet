@@ -1,7 +1,7 @@
 // The program's side: tasks that reap completions, process their bytes and return their buffers.
 import ./arrivals
 import ./completion { Completion }
-import ./driver { Lease, Nic, Reaped }
+import ./driver { Lease, Reaped, SharedDevice }
 import ./journal { record }
 import ./mistakes
 import ./options { Options }
@@ -69,10 +69,10 @@ fn Consumer.settle(self, take lease: Lease) {
 
   // The lease is gone, so these go straight to the device with the id that it had.
   if mistakes.is_due(@options, :late_read) {
-    _ = Nic.read(loan) catch misuse { record(:refused(misuse)) }
+    _ = SharedDevice.read(loan) catch misuse { record(:refused(misuse)) }
   }
 
   if mistakes.is_due(@options, :double_return) {
-    Nic.give_back(loan) catch misuse { record(:refused(misuse)) }
+    SharedDevice.give_back(loan) catch misuse { record(:refused(misuse)) }
   }
 }

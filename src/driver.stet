@@ -2,7 +2,7 @@
 import ./completion { Completion, Loan }
 import ./device { Device }
 
-pub shared port Nic = Device {
+pub shared port SharedDevice = Device {
   post_receive,
   cancel,
   post_canceled,
@@ -25,21 +25,21 @@ pub shared port Nic = Device {
 pub unique type Lease { pub readonly loan: Loan } must finish
 
 pub fn Lease.read(self) -> List<u8> {
-  Nic.read(@loan) catch _ { panic("a leased buffer is taken") }
+  SharedDevice.read(@loan) catch _ { panic("a leased buffer is taken") }
 }
 
 pub fn Lease.give_back(take self) {
-  claim Nic.give_back.calls.map(call => call.args.loan) == [old @loan]
+  claim SharedDevice.give_back.calls.map(call => call.args.loan) == [old @loan]
 
   Lease { loan } = take self
-  Nic.give_back(loan) catch _ { panic("a leased buffer is taken") }
+  SharedDevice.give_back(loan) catch _ { panic("a leased buffer is taken") }
 }
 
 pub fn Lease.report_lost(take self) {
-  claim Nic.mark_lost.calls.map(call => call.args.loan) == [old @loan]
+  claim SharedDevice.mark_lost.calls.map(call => call.args.loan) == [old @loan]
 
   Lease { loan } = take self
-  Nic.mark_lost(loan)
+  SharedDevice.mark_lost(loan)
 }
 
 // A completion, and the lease on its buffer unless it's final.
@@ -49,20 +49,20 @@ pub data Reaped { completion: Completion, lease: Lease? }
 // buffer that has left the ring and isn't yet taken.
 pub fn reap(limit: Size) -> List<Reaped> {
   // It hands over just what left the ring, in order, each with the lease on its own buffer.
-  claim Nic.advance_head.calls.size == 1
-  claim any Nic.advance_head(asked) returned completions {
+  claim SharedDevice.advance_head.calls.size == 1
+  claim any SharedDevice.advance_head(asked) returned completions {
     asked == limit and result.map(reaped => reaped.completion) == completions
   }
 
   claim every reaped in result { reaped.lease?.loan == carried_by(reaped.completion) }
 
   // It marks those buffers as taken, and no others.
-  claim Nic.mark_taken.calls.map(call => call.args.loan)
+  claim SharedDevice.mark_taken.calls.map(call => call.args.loan)
     == result.filter_map(reaped => carried_by(reaped.completion))
 
-  atomic Nic {
+  atomic SharedDevice {
     var batch = List<Reaped>()
-    for completion in Nic.advance_head(limit) {
+    for completion in SharedDevice.advance_head(limit) {
       batch.push(Reaped { completion, lease: take_buffer(completion) })
     }
 
@@ -80,6 +80,6 @@ spec fn carried_by(completion: Completion) -> Loan? {
 
 fn take_buffer(completion: Completion) -> Lease? {
   loan = try completion.loan()
-  Nic.mark_taken(loan)
+  SharedDevice.mark_taken(loan)
   Lease { loan }
 }

@@ -92,15 +92,15 @@ fn fits(edit model: Model, call: Call<Operation, Answer>) -> Bool {
 }
 
 // Every completion that an operation has posted, in order.
-shared port Posted = History { add, is_sound }
+shared port Posted = PostedCompletions { add, is_sound }
 
-type History { completions: List<Completion> = [] }
+type PostedCompletions { completions: List<Completion> = [] }
 
-fn History.add(edit self, attempt: Attempt) {
+fn PostedCompletions.add(edit self, attempt: Attempt) {
   if attempt is :posted(completion) { @completions.push(completion) }
 }
 
-fn History.is_sound(self) -> Bool uses nothing {
+fn PostedCompletions.is_sound(self) -> Bool uses nothing {
   var ended = Set<RequestId>()
   for completion in @completions {
     if ended.has(completion.request) { return false }
@@ -136,11 +136,11 @@ fn noted(attempt: Attempt) -> Answer {
 
 fn perform(operation: Operation) -> Answer {
   match operation {
-    :post(connection) => _ = Nic.post_receive(connection, 0) catch _ { return :refused }
-    :give_back(loan) => Nic.give_back(loan) catch _ { return :refused }
-    :deliver(connection) => return noted(Nic.deliver(connection, "data", dropped: 1))
-    :cancel(request) => Nic.cancel(request)
-    :post_canceled(connection) => return noted(Nic.post_canceled(connection))
+    :post(connection) => _ = SharedDevice.post_receive(connection, 0) catch _ { return :refused }
+    :give_back(loan) => SharedDevice.give_back(loan) catch _ { return :refused }
+    :deliver(connection) => return noted(SharedDevice.deliver(connection, "data", dropped: 1))
+    :cancel(request) => SharedDevice.cancel(request)
+    :post_canceled(connection) => return noted(SharedDevice.post_canceled(connection))
     :reap(limit) => return :batch(without_leases(reap(limit)))
   }
 
@@ -190,27 +190,27 @@ fn run_two_of_each() -> List<Call<Operation, Answer>> {
 }
 
 test "reaps and returns fit some order of the ring's operations"
-    with Nic = Device(layout), Posted = History {} {
+    with SharedDevice = Device(layout), Posted = PostedCompletions {} {
   calls = simulate(run_two_of_each)
   expect concurrency_check.find_violation(Model {}, calls, fits) is none
 }
 
 test "at no step has a request completed after its final completion"
-    with Nic = Device(layout), Posted = History {} {
+    with SharedDevice = Device(layout), Posted = PostedCompletions {} {
   _ = always(() => Posted.is_sound(), () => simulate(run_two_of_each))
 }
 
 test "a lease that's given back frees its buffer, and one that's lost doesn't"
-    with Nic = Device(Layout { ..layout, buffers_per_group: 1 }) {
+    with SharedDevice = Device(Layout { ..layout, buffers_per_group: 1 }) {
   is_lost = each(false, true)
-  _ = Nic.post_receive(0, 0)
-  _ = Nic.deliver(0, "data", dropped: 0)
+  _ = SharedDevice.post_receive(0, 0)
+  _ = SharedDevice.deliver(0, "data", dropped: 0)
   batch = reap(5)
   for reaped in take batch {
     lease = take reaped.lease else panic("data has a lease")
-    expect lease.read() == "data".bytes and Nic.free_buffers(0) == 0
+    expect lease.read() == "data".bytes and SharedDevice.free_buffers(0) == 0
     if is_lost { lease.report_lost() } else { lease.give_back() }
   }
 
-  expect Nic.free_buffers(0) == if is_lost { 0 } else { 1 }
+  expect SharedDevice.free_buffers(0) == if is_lost { 0 } else { 1 }
 }

@@ -1,7 +1,7 @@
 // The network's side: a task for each connection, which turns its chunks into completions.
-import ./arrivals { Network }
+import ./arrivals { Arrivals }
 import ./completion { ByteCount, Loan }
-import ./driver { Nic }
+import ./driver { SharedDevice }
 import ./journal { record }
 import ./options { Options }
 import ./requests { Stalled }
@@ -29,29 +29,31 @@ pub fn run(actor: Actor, options: Options, connection: Int) {
 }
 
 // The first chunk with bytes that are neither posted nor dropped. It may have yet to arrive.
-fn Link.next_chunk(edit self) -> Chunk? { @chunks.advance_to(Network.front(@connection)) }
+fn Link.next_chunk(edit self) -> Chunk? { @chunks.advance_to(Arrivals.front(@connection)) }
 
 // Returns false if the connection never gets another request.
 fn Link.wait_for_request(self) -> Bool {
-  Nic.open_request(@connection) is not none or @actor.wait_for(:request(@connection))
+  SharedDevice.open_request(@connection) is not none or @actor.wait_for(:request(@connection))
 }
 
 // Whether the next chunk was dropped as it arrived, which takes the queue's front past it.
-fn Link.was_dropped(self, chunk: Chunk) -> Bool { Network.front(@connection) >= chunk.end }
+fn Link.was_dropped(self, chunk: Chunk) -> Bool { Arrivals.front(@connection) >= chunk.end }
 
 // How many bytes have been dropped between the last that was posted and the queue's front.
-fn Link.untold_drops(self) -> ByteCount { Network.front(@connection) - Nic.position(@connection) }
+fn Link.untold_drops(self) -> ByteCount {
+  Arrivals.front(@connection) - SharedDevice.position(@connection)
+}
 
 // Posts one completion for the queue's front, which is in `chunk`. That's "out of buffers" if the
 // group is dry. Returns false if the request is canceled first.
 fn Link.post_data(edit self, chunk: Chunk) -> Bool {
   completion = post_in_turn(@actor, @connection, () => {
-    Nic.deliver(@connection, @next_bytes(chunk), @untold_drops())
+    SharedDevice.deliver(@connection, @next_bytes(chunk), @untold_drops())
   }) else return false
 
   Stalled.note_posted(@options.group_of(@connection), @connection)
   if completion.outcome is :data(loan, offset, length) {
-    Network.remove(@connection, length)
+    Arrivals.remove(@connection, length)
     @record_chunks_in(loan, offset, offset + length)
   }
 
@@ -62,11 +64,11 @@ fn Link.post_data(edit self, chunk: Chunk) -> Bool {
 // past a drop, since it can only tell of one that's before its first byte.
 fn Link.next_bytes(self, chunk: Chunk) -> List<u8> {
   // A dry group takes none. Making them anyway would cost a whole backlog at each try in a stall.
-  if Nic.free_buffers(@options.group_of(@connection)) == 0 { return [] }
+  if SharedDevice.free_buffers(@options.group_of(@connection)) == 0 { return [] }
 
-  offset = Network.front(@connection)
+  offset = Arrivals.front(@connection)
   available = if @options.coalesce {
-    Network.unbroken_size(@connection)
+    Arrivals.unbroken_size(@connection)
   } else {
     chunk.end - offset
   }
@@ -85,5 +87,5 @@ fn Link.record_chunks_in(edit self, loan: Loan, start: ByteCount, end: ByteCount
 }
 
 fn Link.post_close(self) {
-  _ = post_in_turn(@actor, @connection, () => Nic.close(@connection, @untold_drops()))
+  _ = post_in_turn(@actor, @connection, () => SharedDevice.close(@connection, @untold_drops()))
 }

@@ -3,7 +3,7 @@
 // Simulates one run of the receive interface, and prints its report. It exits with 1 if there was
 // any misuse, and with 2 for a wrong option.
 import cli
-import ./driver { Nic }
+import ./driver { SharedDevice }
 import ./journal { Event, Journal }
 import ./options { Options }
 import ./report
@@ -14,9 +14,9 @@ import ./tracing
 
 // Only a reap takes completions from the ring or marks buffers as taken, and only a lease's holder
 // can report its buffer lost.
-claim never uses Nic.advance_head except [driver.reap]
-claim never uses Nic.mark_taken except [driver.reap]
-claim never uses Nic.mark_lost except [driver.Lease.report_lost]
+claim never uses SharedDevice.advance_head except [driver.reap]
+claim never uses SharedDevice.mark_taken except [driver.reap]
+claim never uses SharedDevice.mark_lost except [driver.Lease.report_lost]
 
 shared type Observer { totals: Totals, prints_trace: Bool }
 

@@ -1,6 +1,6 @@
 // How the simulated program keeps a request on each connection. One whose group ran dry is stalled,
 // and gets a new request once there's a buffer for it.
-import ./driver { Nic }
+import ./driver { SharedDevice }
 import ./journal { record }
 import ./mistakes
 import ./options { Options }
@@ -53,7 +53,10 @@ pub fn post(options: Options, connection: Int) {
 }
 
 fn submit(connection: Int, group: Int) {
-  request = Nic.post_receive(connection, group) catch misuse { return record(:refused(misuse)) }
+  request = SharedDevice.post_receive(connection, group) catch misuse {
+    return record(:refused(misuse))
+  }
+
   record(:requested(request, group))
   Timeline.wake_one(:request(connection))
 }
@@ -69,7 +72,7 @@ pub fn stall(options: Options, connection: Int) {
 // Call this for each buffer that's returned, and each connection that joins the line. It sets no
 // buffer aside, so data on another request may still take it first.
 pub fn resume_one(options: Options, group: Int) {
-  connection = Stalled.resume_first(group, Nic.free_buffers(group)) else return
+  connection = Stalled.resume_first(group, SharedDevice.free_buffers(group)) else return
   post(options, connection)
 }
 
@@ -78,17 +81,17 @@ pub fn cancel_all(actor: Actor, options: Options) {
   SlotLine.clear()
   var stalled = Set.of(Stalled.stop()), canceled = List<Int>()
   for connection in 0..options.connections {
-    if Nic.open_request(connection) is some(request) {
-      Nic.cancel(request)
+    if SharedDevice.open_request(connection) is some(request) {
+      SharedDevice.cancel(request)
       record(:canceled(request))
       canceled.push(connection)
-    } else if Nic.is_out_of_buffers(connection) {
+    } else if SharedDevice.is_out_of_buffers(connection) {
       stalled.add(connection)  // It only joins its line once a consumer has read that.
     }
   }
 
   for connection in stalled { record(:gave_up(connection)) }
   for connection in canceled {
-    _ = post_in_turn(actor, connection, () => Nic.post_canceled(connection))
+    _ = post_in_turn(actor, connection, () => SharedDevice.post_canceled(connection))
   }
 }

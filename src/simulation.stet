@@ -1,15 +1,15 @@
 // One run: a task for each connection and each consumer, and one that starts and cancels them.
 import tasks
-import ./arrivals { Arrivals, Network }
+import ./arrivals { Arrivals, ArrivalsState }
 import ./consumer
 import ./device { Device }
-import ./driver { Nic }
+import ./driver { SharedDevice }
 import ./link
 import ./mistakes { ChanceCounts, Chances }
 import ./options { Options }
 import ./requests { Stalled, StalledConnections }
-import ./slots { SlotLine, Tickets }
-import ./timeline { Actor, Schedule, Timeline }
+import ./slots { SlotLine, SlotLineState }
+import ./timeline { Actor, Timeline, TimelineState }
 
 // Runs until nothing more can happen, and tells the Journal all that does.
 pub fn run(options: Options) {
@@ -21,10 +21,10 @@ pub fn run(options: Options) {
   claim never uses Actor.sleep_until except [arrivals.sleep_until, arrivals.sleep_unless_run_ends]
 
   actor_count = 1 + options.consumers + options.connections
-  with Nic = Device(options.layout()),
-      Timeline = Schedule(actor_count),
-      Network = Arrivals(options),
-      SlotLine = Tickets(),
+  with SharedDevice = Device(options.layout()),
+      Timeline = TimelineState(actor_count),
+      Arrivals = ArrivalsState(options),
+      SlotLine = SlotLineState(),
       Stalled = StalledConnections(),
       Chances = ChanceCounts() {
     tasks.each_index(

@@ -1,41 +1,41 @@
 // How completions take turns for the ring's slots. All that have to wait form one line.
 import ./completion { Completion }
 import ./device { Attempt }
-import ./driver { Nic }
+import ./driver { SharedDevice }
 import ./journal { record }
 import ./timeline { Actor, Timeline }
 
-pub shared port SlotLine = Tickets { join, leave, clear }
+pub shared port SlotLine = SlotLineState { join, leave, clear }
 
 // Each waiter gets the next ticket. Those from `first` up to `next` are still in line.
-pub type Tickets { first: Int = 0, next: Int = 0 }
+pub type SlotLineState { first: Int = 0, next: Int = 0 }
 
-pub fn Tickets.new() -> Tickets { Tickets {} }
+pub fn SlotLineState.new() -> SlotLineState { SlotLineState {} }
 
 // Returns none if there's no need to wait, since that would leave a slot for each waiter.
-fn Tickets.join(edit self, free_slots: Int) -> Int? {
+fn SlotLineState.join(edit self, free_slots: Int) -> Int? {
   if free_slots > @next - @first { return none }
   @next += 1
   @next - 1
 }
 
 // Returns false if the ticket's holder has to go on waiting.
-fn Tickets.leave(edit self, ticket: Int, free_slots: Int) -> Bool {
+fn SlotLineState.leave(edit self, ticket: Int, free_slots: Int) -> Bool {
   if ticket == @first and free_slots > 0 { @first += 1 }
   ticket < @first
 }
 
 // Only a cancel may do this, since it lets every waiter leave without a slot.
-fn Tickets.clear(edit self) { @first = @next }
+fn SlotLineState.clear(edit self) { @first = @next }
 
 // Posts a completion that has just come due, when its turn comes. Returns none if its request is
 // canceled before then.
 pub fn post_in_turn(actor: Actor, connection: Int, post: fn() -> Attempt) -> Completion? {
-  if SlotLine.join(Nic.free_slots()) is some(ticket) {
+  if SlotLine.join(SharedDevice.free_slots()) is some(ticket) {
     record(:joined_slot_line(connection))
 
     // Several waiters can be awake at once, so a wake doesn't mean that this one's turn has come.
-    while not SlotLine.leave(ticket, Nic.free_slots()) {
+    while not SlotLine.leave(ticket, SharedDevice.free_slots()) {
       if not actor.wait_for(:free_slot, rank: ticket) {
         panic("consumers empty the ring before a run ends")
       }
@@ -45,7 +45,7 @@ pub fn post_in_turn(actor: Actor, connection: Int, post: fn() -> Attempt) -> Com
   outcome = post()
 
   // A reap wakes only one waiter, so each passes the wake on, even if it had nothing to post.
-  if Nic.free_slots() > 0 { Timeline.wake_one(:free_slot) }
+  if SharedDevice.free_slots() > 0 { Timeline.wake_one(:free_slot) }
 
   match outcome {
     :posted(completion) => {

@@ -18,7 +18,7 @@ data Waiter { rank: Int, booking: Int, actor: Int }
 
 fn is_ahead(a: Waiter, b: Waiter) -> Bool { (a.rank, a.booking) < (b.rank, b.booking) }
 
-pub shared port Timeline = Schedule {
+pub shared port Timeline = TimelineState {
   now,
   book,
   join_line,
@@ -30,7 +30,7 @@ pub shared port Timeline = Schedule {
   signal,
 }
 
-pub type Schedule {
+pub type TimelineState {
   signals: List<Notify>,
   time: Time = 0,
   booking_count: Int = 0,
@@ -42,43 +42,43 @@ pub type Schedule {
 }
 
 // The actors are numbered from 0, and start in that order.
-pub fn Schedule.new(actor_count: Size) -> Schedule {
-  var schedule = Schedule { signals: List.filled_by(actor_count, _ => Notify.new()) }
-  for actor in 1..actor_count { schedule.book(actor, 0) }
-  schedule
+pub fn TimelineState.new(actor_count: Size) -> TimelineState {
+  var state = TimelineState { signals: List.filled_by(actor_count, _ => Notify.new()) }
+  for actor in 1..actor_count { state.book(actor, 0) }
+  state
 }
 
-fn Schedule.now(self) -> Time { @time }
+fn TimelineState.now(self) -> Time { @time }
 
-fn Schedule.signal(self, actor: Int) -> Notify { @signals[actor] }
+fn TimelineState.signal(self, actor: Int) -> Notify { @signals[actor] }
 
-fn Schedule.is_over(self) -> Bool { @running is none }
+fn TimelineState.is_over(self) -> Bool { @running is none }
 
 // If it has none, nothing more happens unless the running actor makes it.
-fn Schedule.has_turns_booked(self) -> Bool { @turns.peek() is not none }
+fn TimelineState.has_turns_booked(self) -> Bool { @turns.peek() is not none }
 
-fn Schedule.may_run(self, actor: Int) -> Bool { @running == actor or @is_over() }
+fn TimelineState.may_run(self, actor: Int) -> Bool { @running == actor or @is_over() }
 
 // A time that has passed means now.
-fn Schedule.book(edit self, actor: Int, time: Time) {
+fn TimelineState.book(edit self, actor: Int, time: Time) {
   @booking_count += 1
   @turns.push(Turn { time: max(time, @time), booking: @booking_count, actor }, is_sooner)
 }
 
-fn Schedule.join_line(edit self, actor: Int, topic: Topic, rank: Int) {
+fn TimelineState.join_line(edit self, actor: Int, topic: Topic, rank: Int) {
   @booking_count += 1
   @lines.get_or_insert(topic, Heap())
     .push(Waiter { rank, booking: @booking_count, actor }, is_ahead)
 }
 
 // Makes the first actor in the topic's line due now, if there is one.
-fn Schedule.wake_one(edit self, topic: Topic) {
+fn TimelineState.wake_one(edit self, topic: Topic) {
   edit line = @lines.get(topic) else return
   waiter = line.pop(is_ahead) else return
   @book(waiter.actor, @time)
 }
 
-fn Schedule.pass_turn(edit self) {
+fn TimelineState.pass_turn(edit self) {
   if @is_over() { return }
   if @turns.pop(is_sooner) is some(turn) {
     @time = turn.time
@@ -92,7 +92,7 @@ fn Schedule.pass_turn(edit self) {
 
 pub type Actor { number: Int, signal: Notify }
 
-// Runs `work` as that actor. Each of the schedule's actors needs a task that calls this.
+// Runs `work` as that actor. Each of the timeline's actors needs a task that calls this.
 pub fn act(number: Int, work: fn(Actor)) {
   actor = Actor { number, signal: Timeline.signal(number) }
   actor.wait_for_turn()

@@ -1,16 +1,16 @@
-shared port Diary = Entries { note, all }
+shared port Diary = DiaryState { note, all }
 
-type Entries { lines: List<Text> = [] }
+type DiaryState { lines: List<Text> = [] }
 
-fn Entries.note(edit self, time: Time, text: Str) { @lines.push("{time} {text}") }
+fn DiaryState.note(edit self, time: Time, text: Str) { @lines.push("{time} {text}") }
 
-fn Entries.all(self) -> List<Text> { @lines }
+fn DiaryState.all(self) -> List<Text> { @lines }
 
 fn note(text: Str) { Diary.note(Timeline.now(), text) }
 
 fn Actor.sleep(self, duration: Duration) { @sleep_until(Timeline.now() + duration.micros()) }
 
-with Timeline = Schedule(3), Diary = Entries {}
+with Timeline = TimelineState(3), Diary = DiaryState {}
 
 fn run_three(work: concurrent fn(Int, Actor)) {
   simulate(() => tasks.each_index(3, number => act(number, actor => work(number, actor))))

@@ -24,7 +24,7 @@ fn pieces_of(options: Options, chunks: [Sent]) -> Deque<Piece> {
   pieces
 }
 
-type Network {
+type Deliveries {
   coalesces: Bool,
   free_slots: Int,
 
@@ -54,7 +54,7 @@ pub fn expect_right_posts(options: Options, events: [(Time, Event)]) {
   })
 
   ready_since = List.filled(options.connections, Time(0))
-  var network = Network {
+  var deliveries = Deliveries {
     coalesces: options.coalesce,
     free_slots: options.ring,
     unposted,
@@ -64,20 +64,20 @@ pub fn expect_right_posts(options: Options, events: [(Time, Event)]) {
 
   var previous: Time = 0
   for (time, event) in events {
-    if previous < time { network.expect_nothing_due_before(time) }
-    network.follow(time, event)
+    if previous < time { deliveries.expect_nothing_due_before(time) }
+    deliveries.follow(time, event)
     previous = time
   }
 }
 
 // When an open request has its next data to post, or else has posted it all and can close.
-fn Network.due_time(self, connection: Int) -> Time {
+fn Deliveries.due_time(self, connection: Int) -> Time {
   arrival = @unposted[connection].first()?.arrival else @last_arrival[connection]
   max(arrival, @ready_since[connection])
 }
 
 // Only a full ring can hold up a completion that's due, and that's counted as a wait.
-fn Network.expect_nothing_due_before(self, time: Time) {
+fn Deliveries.expect_nothing_due_before(self, time: Time) {
   expect @waiting.is_empty() or @free_slots == 0
   for connection in @open {
     expect @waiting.has(connection) or time <= @due_time(connection)
@@ -89,7 +89,7 @@ fn Network.expect_nothing_due_before(self, time: Time) {
   if @canceled.keys().min() is some(first) { expect @waiting.has(first) }
 }
 
-fn Network.follow(edit self, time: Time, event: Event) {
+fn Deliveries.follow(edit self, time: Time, event: Event) {
   match event {
     :requested(request, _) => {
       expect @open.add(request.connection)
@@ -116,7 +116,7 @@ fn Network.follow(edit self, time: Time, event: Event) {
 }
 
 // A completion is either first in line, or didn't wait and leaves a slot for each that does.
-fn Network.check_turn(edit self, time: Time, connection: Int) {
+fn Deliveries.check_turn(edit self, time: Time, connection: Int) {
   if @waiting.has(connection) {
     expect @waiting.remove(0) == connection
   } else {
@@ -127,7 +127,7 @@ fn Network.check_turn(edit self, time: Time, connection: Int) {
   @ready_since[connection] = time
 }
 
-fn Network.check_posted(edit self, time: Time, completion: Completion) {
+fn Deliveries.check_posted(edit self, time: Time, completion: Completion) {
   connection = completion.request.connection
   edit queue = @unposted[connection]
   match completion.outcome {
