@@ -3,7 +3,7 @@ import ./arrivals
 import ./completion { Completion }
 import ./driver { Lease, Reaped, SharedDevice }
 import ./journal { record }
-import ./mistakes
+import ./misuse_schedule
 import ./options { Options }
 import ./requests
 import ./timeline { Actor, Timeline }
@@ -58,7 +58,7 @@ fn Consumer.process(edit self, completion: Completion, lease: Lease) {
 
 fn Consumer.settle(self, take lease: Lease) {
   loan = lease.loan
-  if mistakes.is_due(@options, :leak) {
+  if misuse_schedule.is_due(@options, :leak) {
     lease.report_lost()
     return record(:lost(@number, loan))
   }
@@ -68,11 +68,11 @@ fn Consumer.settle(self, take lease: Lease) {
   requests.resume_one(@options, loan.group)
 
   // The lease is gone, so these go straight to the device with the id that it had.
-  if mistakes.is_due(@options, :late_read) {
+  if misuse_schedule.is_due(@options, :late_read) {
     _ = SharedDevice.read(loan) catch misuse { record(:refused(misuse)) }
   }
 
-  if mistakes.is_due(@options, :double_return) {
+  if misuse_schedule.is_due(@options, :double_return) {
     SharedDevice.give_back(loan) catch misuse { record(:refused(misuse)) }
   }
 }

@@ -3,9 +3,8 @@
 import ./buffers { Buffer, BufferCount, Group, State }
 import ./completion { ByteCount, Completion, Ending, Loan, RequestId }
 import ./misuse { Misuse }
+import ./ranges { Positive }
 import ./ring { Capacity, Ring }
-
-pub type Positive = Int where 1 <= it < 1 << 32, "has to be at least 1, and fit in 32 bits"
 
 pub data Layout {
   connections: Positive,

@@ -1,6 +1,7 @@
 // The options that tests generate for whole runs.
 import ./misuse { Misuse }
-import ./options { Jitter, Options }
+import ./options { Options }
+import ./ranges { Jitter }
 
 // Small enough that groups run dry, rings fill and events tie.
 pub type Few = Int where 1 <= it <= 4

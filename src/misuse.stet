@@ -1,4 +1,4 @@
-// The mistakes that a program can make with the interface.
+// The ways that a program can misuse the interface.
 pub table Misuse | description: Str {
   leak           | "lost a buffer"
   double_return  | "returned a buffer that it no longer held"

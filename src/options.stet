@@ -1,14 +1,11 @@
 // What a run simulates. The comments on `Options` are the command's help.
 import cli
 import ./buffers { BufferCount }
-import ./device { Layout, Positive }
+import ./device { Layout }
 import ./misuse { Misuse }
 import ./queue { Limit }
+import ./ranges { Count, Delay, Jitter, Positive }
 import ./ring { Capacity }
-
-pub type Count = Int where it >= 0, "can't be negative"
-pub type Delay = Duration where it >= 0s, "can't be negative"
-pub type Jitter = Int where 0 <= it <= 99, "has to be from 0 to 99"
 
 // Simulates multishot receives through a completion ring, and reports throughput, stalls, drops,
 // latency and misuse.

@@ -2,7 +2,7 @@
 // and gets a new request once there's a buffer for it.
 import ./driver { SharedDevice }
 import ./journal { record }
-import ./mistakes
+import ./misuse_schedule
 import ./options { Options }
 import ./slots { SlotLine, post_in_turn }
 import ./timeline { Actor, Timeline }
@@ -47,9 +47,9 @@ fn StalledConnections.stop(edit self) -> List<Int> {
 
 pub fn post(options: Options, connection: Int) {
   group = options.group_of(connection)
-  if mistakes.is_due(options, :unknown_group) { submit(connection, options.groups) }
+  if misuse_schedule.is_due(options, :unknown_group) { submit(connection, options.groups) }
   submit(connection, group)
-  if mistakes.is_due(options, :double_post) { submit(connection, group) }
+  if misuse_schedule.is_due(options, :double_post) { submit(connection, group) }
 }
 
 fn submit(connection: Int, group: Int) {

@@ -5,7 +5,7 @@ import ./consumer
 import ./device { Device }
 import ./driver { SharedDevice }
 import ./link
-import ./mistakes { ChanceCounts, Chances }
+import ./misuse_schedule { ChanceCounts, Chances }
 import ./options { Options }
 import ./requests { Stalled, StalledConnections }
 import ./slots { SlotLine, SlotLineState }

@@ -1,7 +1,8 @@
 // What the connections send, and how sizes and times vary.
 import random { Rng }
 import ./completion { ByteCount }
-import ./options { Jitter, Options }
+import ./options { Options }
+import ./ranges { Jitter }
 import ./timeline { Time }
 
 // Each byte depends on its connection and its offset, so a consumer can tell if it got another's.

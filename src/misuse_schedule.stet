@@ -1,4 +1,4 @@
-// When the simulated program makes the mistakes that --misuse asks for.
+// When the simulated program misuses the interface, in each way that --misuse asks for.
 import ./misuse { Misuse }
 import ./options { Options }
 
@@ -15,7 +15,7 @@ fn ChanceCounts.count(edit self, kind: Misuse) -> Int {
   total - 1
 }
 
-// Call this once at each chance to make the mistake. The first always counts, since a short run has
+// Call this once at each chance for that misuse. The first always counts, since a short run has
 // few chances to post a request.
 pub fn is_due(options: Options, kind: Misuse) -> Bool {
   options.misuse.has(kind) and Chances.count(kind) % options.misuse_every == 0
