@@ -1,11 +1,23 @@
 # ringsim
 
-Simulates a multishot receive interface, so that you can try it before you build it. A request names a group of buffers. Each chunk that arrives on its connection joins a queue, and from there takes one of them and posts a completion to a shared ring, until the connection closes, the group runs dry or the request is canceled. Consumers on several tasks reap the completions, process the bytes and return the buffers.
+ringsim simulates a way of receiving network data, called a multishot receive, so that you can try a design before you build it. You describe the traffic, the buffers and the tasks that process them. It reports how much data got through, how long that took, and what held it up.
 
 Time is simulated, to the microsecond. The report measures the design and not your machine, and the same options always give the same report.
 
-## Running it
-`stet build` writes the program to tmp/main. `tmp/main --help` lists the options, which set the traffic, the queues, the groups, the ring and the consumers.
+## What it simulates
+Data arrives on each *connection* in *chunks*, and waits in that connection's *queue*.
+
+To receive it, a program posts a *request* for the connection, which names a *group* of buffers. Each chunk then takes a free buffer from that group, or several if it doesn't fit in one. For each buffer, the device posts a *completion*, which is a notice of the buffer's id and length. All completions go into one *ring*, which has a fixed number of *slots*. If the ring is full, a completion waits for a slot.
+
+The program's tasks are called *consumers*. A consumer *reaps* completions, which means that it takes a batch of them out of the ring. It then processes each one's buffer, and returns that to its group.
+
+One request goes on producing completions until its *final* one, which has no data and says why the request ended:
+- "closed" means that the connection has no more to send.
+- "canceled" means that the program canceled the request.
+- "out of buffers" means that the group was *dry*: data was ready, and found no free buffer. That data stays queued, and the program posts a new request once there's a buffer for it.
+
+## Your first run
+`stet build` writes the program to tmp/main. By default, four connections each get 1,000 chunks of about 1,024 bytes, about 50 us apart, and three consumers spend about 30 us on each buffer. This run gives them only four buffers:
 
     $ tmp/main --buffers 4
     time         50.707 ms, simulated
@@ -22,15 +34,27 @@ Time is simulated, to the microsecond. The report measures the design and not yo
     latency      median 0.034 ms, p99 0.091 ms, longest 0.130 ms
     misuse       none
 
-A *stall* lasts from when data finds its group dry until that data gets a buffer, or until the cancel time. The total adds up the stalls of all connections. Data only looks for a buffer once the ring has a slot for it, so a small ring can hide a shortage of buffers. Read the stalls together with the waits for a slot and the queues.
+This design receives everything, but it often runs out of buffers. Here is how to read each line:
 
-Every byte that *arrived* was received, dropped or left queued. A chunk's *latency* runs from its arrival until its buffer has been processed. Chunks that share a buffer each count, and one that's split over several buffers counts once in each. Data that was dropped or left queued has no latency.
+| Line | What it says |
+|-|-|
+| time | This is when the run's last event happened. |
+| received | The consumers processed this many bytes, in this many buffers. |
+| throughput | This is what was received, divided by the time. |
+| connections | It says how the connections ended. If the program loses every buffer of a group, this line also counts the connections that *starved* for want of one. |
+| requests | The program posted this many requests, and their final completions gave these reasons. |
+| stalls | A *stall* lasts from when data finds its group dry until that data gets a buffer, or until the cancel time. The line counts the stalls of all connections, adds up their times, and gives the longest. |
+| buffers | This is the most buffers that were in use at once, in all groups together. |
+| ring | This is the most slots that were in use at once, and how many times a completion had to wait for one. |
+| arrived | This counts the chunks as they were sent, including any that were dropped. Every byte that arrived was received, dropped, or left in a queue when the run ended. |
+| queues | This is the most that any one queue held, and whose queue that was. |
+| drops | A chunk is *dropped* if `--queue` leaves no room for it. The line gives the total, and then the most chunks that any one connection dropped. |
+| latency | A chunk's *latency* runs from its arrival until its buffer has been processed. The median is the smallest latency that at least 50% of them don't exceed, and p99 is the same for 99%. |
+| misuse | `--misuse` gives the program a bug, such as losing a buffer or returning one twice. Each kind that happened gets a line, with its count and its first time. |
 
-Completions that wait for a slot take turns. So do a group's stalled connections, which get one new request for each free buffer. But no buffer is set aside, so data on any open request may take it first. The new request then ends "out of buffers", and its connection goes to the back of the line. Under overload this can happen to one connection again and again, and that shows as the longest stall. With `--connections 3 --buffers 2 --gap 10us --work 5us --consumers 1 --jitter 0`, one stall lasts 9.990 ms of a 15.010 ms run.
+ringsim exits with 0 after a clean run, 1 if there was misuse, 2 for a wrong option, and 101 if its output can't be written.
 
-An exact fit can go either way. A buffer that's returned in the very microsecond that data arrives may or may not be free for it. With `--connections 1 --jitter 0 --gap 10us`, `--buffers 1 --work 10us` reports 999 stalls of no length, and `--buffers 2 --work 20us` reports none. So leave a margin, or use jitter. NOTES.md has the order within a microsecond.
-
-Some other runs to try:
+`tmp/main --help` lists the options, which set the traffic, the queues, the groups, the ring and the consumers. Sizes and times vary at random by `--jitter` percent, so the examples below use `--jitter 0` to hold them steady. Here are some other runs to try:
 
     tmp/main --ring 2 --ring-start 65535 --work 60us     # a crowded ring, whose counters wrap at once
     tmp/main --cancel-at 10ms                            # cancel every request partway through
@@ -39,14 +63,8 @@ Some other runs to try:
 
 In a trace, request 0.2 is connection 0's second request, and buffer 0.5 is id 5 in group 0.
 
-It exits with 0 after a clean run, 1 if there was misuse, 2 for a wrong option, and 101 if its output can't be written.
-
-A million completions take 2 to 3 s, or about 5 s with 20,000 connections. Every chunk that arrives is counted, at about 20 million a second, even if it's dropped or left queued. Chunks that share buffers go at about 6 million a second, or 2 million if their latencies all differ.
-
-Each connection needs about 3 KB. Each buffer of every group needs about 50 bytes even if it's never used. One that's been used also holds its bytes, and reading them takes two more copies. Until it's processed, it needs about 100 bytes more, and 16 for each chunk in it. Queued bytes take no memory, apart from a little for each gap that drops leave among them. Each distinct latency needs about 70 bytes. With `--coalesce` there can be one for every chunk, however few buffers there are, so 10 million chunks in a growing backlog take about 750 MB. A run that doesn't fit in memory exits with 102, or is killed by the system.
-
 ## Sizing a queue
-`--queue N` limits each connection's queue to N bytes, and drops any chunk that would take it past that. First run without it:
+A queue has no limit unless you give it one. `--queue N` limits each connection's queue to N bytes, and drops the whole of any chunk that would take it past that. First run without it:
 
     $ tmp/main --connections 64 --gap 500us --buffers 64 --jitter 0
     ...
@@ -105,7 +123,7 @@ Each chunk takes a buffer of its own, however small it is. This run offers 25.6 
     ...
     latency      median 16.770 ms, p99 29.850 ms, longest 30.410 ms
 
-With `--coalesce`, a completion goes on into the chunks that are queued behind it on its connection, up to the size of the buffer. It takes what's there when it's posted, and never waits for more:
+`--coalesce` lets chunks share a buffer. A completion then goes on into the chunks that are queued behind it on its connection, up to the size of the buffer. It takes what's there when it's posted, and never waits for more:
 
     $ tmp/main --chunk-size 64 --gap 10us --jitter 0 --coalesce
     time         11.220 ms, simulated
@@ -125,6 +143,20 @@ The consumers process buffers at the same rate, but far fewer are needed. The lo
     latency      median 0.420 ms, p99 0.670 ms, longest 0.670 ms
 
 A completion stops at a drop, even with room in its buffer, so that the next one can tell of it.
+
+## Fine points
+**A small ring can hide a shortage of buffers,** since data only looks for a buffer once the ring has a slot for it. Read the stalls together with the waits for a slot and the queues.
+
+**Latency counts chunks, and not buffers.** Chunks that share a buffer each count, and one that's split over several buffers counts once in each. Data that was dropped or left queued has no latency, however long it waited.
+
+**One connection can stall for most of a run.** Completions that wait for a slot take turns. So do a group's stalled connections, which get one new request for each free buffer. But no buffer is set aside, so data on any open request may take it first. The new request then ends "out of buffers", and its connection goes to the back of the line. Under overload this can happen to one connection again and again, and that shows as the longest stall. With `--connections 3 --buffers 2 --gap 10us --work 5us --consumers 1 --jitter 0`, one stall lasts 9.990 ms of a 15.010 ms run.
+
+**An exact fit can go either way.** A buffer that's returned in the very microsecond that data arrives may or may not be free for it. With `--connections 1 --jitter 0 --gap 10us`, `--buffers 1 --work 10us` reports 999 stalls of no length, and `--buffers 2 --work 20us` reports none. So leave a margin, or use jitter. NOTES.md has the order within a microsecond.
+
+## Time and memory
+A million completions take 2 to 3 s, or about 5 s with 20,000 connections. Every chunk that arrives is counted, at about 20 million a second, even if it's dropped or left queued. Chunks that share buffers go at about 6 million a second, or 2 million if their latencies all differ.
+
+Each connection needs about 3 KB. Each buffer of every group needs about 50 bytes even if it's never used. One that's been used also holds its bytes, and reading them takes two more copies. Until it's processed, it needs about 100 bytes more, and 16 for each chunk in it. Queued bytes take no memory, apart from a little for each gap that drops leave among them. Each distinct latency needs about 70 bytes. With `--coalesce` there can be one for every chunk, however few buffers there are, so 10 million chunks in a growing backlog take about 750 MB. A run that doesn't fit in memory exits with 102, or is killed by the system.
 
 ## What's proved
 The proofs cover three parts: the device (the ring, the buffer groups and the requests), each connection's queue, and the way that consumers use the device. They say what an operation does if it returns, and don't rule out a panic.
@@ -178,7 +210,22 @@ Runs with generated options are audited event by event (src/simulation.tests and
 - Of two designs for the same one-byte chunks, with none dropped, one that's slower for no chunk never reports a higher latency.
 - Every line of the report, and the exit code, agree with the events.
 
-Concurrent posts, cancels, reaps and returns are compared with a sequential model. A few fixed cases test the trace, the options' limits, the largest sizes, and that a run is the same in any order of its tasks.
+Concurrent posts, cancels, reaps and returns are compared with a sequential model. Fixed cases test slots, stalls, cancels, misuse, drops, coalescing and latency, as well as the trace, the options' limits, the largest sizes, and that a run is the same in any order of its tasks.
 
 ## What's checked as it runs
 In every run, consumers compare each buffer with the bytes that were sent at its offset, which also checks the drops that they were told of. The queue checks that the bytes for one completion have no drop among them. The device checks that a buffer is posted when a reap takes it, and still taken when its consumer reads, returns or loses it. A completion has to find a free slot when its turn comes. A failure of any of these would be a bug in the simulator, and stops it.
+
+## Working on it
+`stet prove --thorough` checks the proofs, and `stet test --thorough --scripts` runs the tests. SPEC.md is the owner's brief, and NOTES.md has the rules in detail.
+
+Start reading at src/simulation.stet, which runs a task for each connection (src/link.stet) and each consumer (src/consumer.stet). They take turns on a simulated clock (src/timeline.stet), share the device (src/driver.stet), and record each event (src/journal.stet). src/totals.stet adds up the events, and src/report.stet words the result.
+
+| To test | Add to |
+|-|-|
+| one module | the .tests file beside it, or the module itself if the test is short |
+| one rule, by a command line and its output | that topic's file in src/cases/ |
+| a rule that holds for any options | an audit in src/audits/, or a test in src/simulation.tests |
+| a run that this page gives | test/readme.sh, which has them all |
+| a run that's too large for those in src/ | test/run.sh |
+
+The spec functions, the sequential model and the audits repeat the code on purpose. Keep them apart from the code that they check.

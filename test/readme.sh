@@ -4,7 +4,7 @@
 set -eu
 . "$(dirname "$0")/helpers.sh"
 
-# "Running it"
+# "Your first run"
 expect_exit 0 --buffers 4
 diff - out <<'END'
 time         50.707 ms, simulated
@@ -21,17 +21,6 @@ drops        none
 latency      median 0.034 ms, p99 0.091 ms, longest 0.130 ms
 misuse       none
 END
-
-# One connection loses its buffer again and again.
-expect_exit 0 --connections 3 --buffers 2 --gap 10us --work 5us --consumers 1 --jitter 0
-expect_text 'time         15.010 ms'
-expect_text 'longest 9.990 ms'
-
-# An exact fit can go either way.
-expect_exit 0 --connections 1 --jitter 0 --gap 10us --buffers 1 --work 10us
-expect_text 'stalls       999: 0.000 ms in all'
-expect_exit 0 --connections 1 --jitter 0 --gap 10us --buffers 2 --work 20us
-expect_text 'stalls       none'
 
 # The other runs to try.
 expect_exit 0 --ring 2 --ring-start 65535 --work 60us
@@ -122,3 +111,14 @@ expect_text 'median 4.140 ms, p99 10.020 ms, longest 10.190 ms'
 expect_exit 0 $small_chunks --coalesce --buffers 64
 expect_text 'stalls       none'
 expect_text 'median 0.420 ms, p99 0.670 ms, longest 0.670 ms'
+
+# "Fine points". One connection can stall for most of a run.
+expect_exit 0 --connections 3 --buffers 2 --gap 10us --work 5us --consumers 1 --jitter 0
+expect_text 'time         15.010 ms'
+expect_text 'longest 9.990 ms'
+
+# An exact fit can go either way.
+expect_exit 0 --connections 1 --jitter 0 --gap 10us --buffers 1 --work 10us
+expect_text 'stalls       999: 0.000 ms in all'
+expect_exit 0 --connections 1 --jitter 0 --gap 10us --buffers 2 --work 20us
+expect_text 'stalls       none'
