@@ -7,7 +7,7 @@ Time is simulated, to the microsecond. The report measures the design and not yo
 ## What it simulates
 Data arrives on each *connection* in *chunks*, and waits in that connection's *queue*.
 
-To receive it, a program posts a *request* for the connection, which names a *group* of buffers. Each chunk then takes a free buffer from that group, or several if it doesn't fit in one. For each buffer, the device posts a *completion*, which is a notice of the buffer's id and length. All completions go into one *ring*, which has a fixed number of *slots*. If the ring is full, a completion waits for a slot.
+To receive it, a program posts a *request* for the connection, which names a *group* of buffers. Each chunk then takes a free buffer from that group, or several if it doesn't fit in one. For each buffer, the network *device* posts a *completion*, which is a notice of the buffer's id and length. All completions go into one *ring*, which has a fixed number of *slots*. If the ring is full, a completion waits for a slot.
 
 The program's tasks are called *consumers*. A consumer *reaps* completions, which means that it takes a batch of them out of the ring. It then processes each one's buffer, and returns that to its group.
 
